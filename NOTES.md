@@ -1,0 +1,14 @@
+# Notes
+
+## Open questions
+- **What if a regular date is dry, but isn't a working day or an access day?** SPEC.md only speaks of moving for rain. Here the visit moves by the same rule, and the list says why. The customer isn't refused, so that trying a shorter working week still gives a calendar. A customer with no access on any working day has every visit reported as missed.
+- **Which period reports a visit that crosses its edge?** A calendar mentions each visit that's still owed on one of its days, even if it was due earlier. Otherwise a visit that was moved into next week, and rained off again, would drop out of next week's calendar without a word. So two calendars in a row can both mention a visit, but only one has it on a day's round, or under the plain heading "Missed".
+
+## Rules that must always hold
+1. No visit vanishes: each is on a day's round, or I'm told that it's moved past the period or missed.
+2. No visit appears twice, and nobody is on one day's round twice.
+3. I'm never sent out in the rain, on a day off, or to a property that I can't enter that day.
+4. A visit stays on its regular date if it can, and otherwise moves to the earliest later day that suits. It's missed only if there's none before the next regular date.
+5. Rain never shifts a customer's cycle.
+6. A day's round is the same whichever period I ask for.
+7. A mistake in my files is reported, and never skipped.
