@@ -1,0 +1,58 @@
+// Days, weekdays, and how people write them.
+import time
+
+// A day as a count from 1970-01-01. The dates that a user gives are in the years 0 to 9999, but a
+// visit can move beyond them.
+pub type Day = Int where it >= -719_528
+
+pub table Weekday | short_name: Str {
+  monday          | "Mon"
+  tuesday         | "Tue"
+  wednesday       | "Wed"
+  thursday        | "Thu"
+  friday          | "Fri"
+  saturday        | "Sat"
+  sunday          | "Sun"
+}
+
+pub type Weekdays = Set<Weekday>
+
+// The calendar repeats exactly after this many days.
+const days_in_400_years = 146_097
+
+pub fn weekday_of(day: Int) -> Weekday {
+  Weekday.all[(day.floor_mod(7) + 3) % 7]  // Day 0 was a Thursday.
+}
+
+// Gives "Mon 2027-01-04". A time.Date ends with the year 9999, so this looks up the same date in
+// the 400 years from 1970.
+pub fn day_text(day: Day) -> Text {
+  date = time.Date.from_day_number(day.floor_mod(days_in_400_years))
+  year = date.year + 400 * day.floor_div(days_in_400_years)
+  "{weekday_of(day).short_name} {year.zero_pad(4)}-{date.month.zero_pad(2)}-{date.day.zero_pad(2)}"
+}
+
+fn parse_weekday(word: Str) -> Weekday? {
+  for weekday in Weekday.all {
+    if word.equals_no_case_ascii(weekday.short_name) or word.equals_no_case_ascii(weekday.name) {
+      return weekday
+    }
+  }
+
+  none
+}
+
+// Reads "any", or weekdays and ranges such as "mon-wed fri". A range may run over the weekend.
+pub fn parse_weekdays(text: Str) -> Weekdays? {
+  if text.trim().equals_no_case_ascii("any") { return Set.of(Weekday.all) }
+
+  var weekdays = Set<Weekday>()
+  for word in text.replace(",", " ").words() {
+    (first_name, last_name) = word.cut('-')
+    first = Int(try parse_weekday(first_name))
+    last = Int(try parse_weekday(last_name else first_name))
+    for step in 0..=(last - first).floor_mod(7) { weekdays.add(Weekday.all[(first + step) % 7]) }
+  }
+
+  if weekdays.is_empty() { none } else { weekdays }
+}
