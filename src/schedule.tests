@@ -1,0 +1,50 @@
+import ./days { parse_weekdays }
+
+// Returns the day with this date in January 2027, when the 4th is a Monday.
+fn january(date: Int) -> DayNumber { 20_818 + date }
+
+fn weekdays(text: Str) -> Weekdays { parse_weekdays(text) else panic("those are weekdays") }
+
+fn ann(start: Int, weeks: Weeks, access: Str = "any") -> Customer {
+  Customer { name: "Ann", start: january(start), weeks, access: weekdays(access) }
+}
+
+fn rain_on(dates: [Int]) -> Diary {
+  Diary { working: weekdays("mon-fri"), rain: Set.of(dates.map(date => Int(january(date)))) }
+}
+
+// Returns the date in January of the customer's first visit.
+fn first_visit(customer: Customer, rain: [Int]) -> Int? {
+  visit_day(customer, rain_on(rain), customer.start).map(day => day - january(0))
+}
+
+expect days.day_text(january(4)) == "Mon 2027-01-04"
+
+test "a dry visit stays on its regular date" { expect first_visit(ann(4, 1), rain: [3, 5]) == 4 }
+
+test "a rained-off visit moves past more rain, days off and days without access" {
+  expect first_visit(ann(4, 1), rain: [4]) == 5
+  expect first_visit(ann(4, 1), rain: [6, 4, 5]) == 7
+  expect first_visit(ann(8, 1), rain: [8]) == 11
+  expect first_visit(ann(4, 1, "mon thu"), rain: [4]) == 7
+  expect first_visit(ann(4, 4, "mon sat"), rain: [4, 11]) == 18
+}
+
+test "a visit can move to the eve of the next regular one, but no further" {
+  expect first_visit(ann(5, 1, "mon tue"), rain: [5]) == 11
+  expect first_visit(ann(5, 1, "mon tue"), rain: [5, 11]) is none
+  expect first_visit(ann(4, 1, "mon"), rain: [4]) is none
+}
+
+test "a regular date that's dry but doesn't suit is treated like a wet one" {
+  expect first_visit(ann(9, 1), rain: []) == 11
+  expect first_visit(ann(4, 1, "wed"), rain: []) == 6
+  expect first_visit(ann(9, 4, "sat sun"), rain: []) is none
+}
+
+test "rain is blamed only if nothing else was in the way" {
+  diary = rain_on([4, 5, 9])
+  expect obstacle(ann(4, 1, "mon"), diary, january(4)) == :rain
+  expect obstacle(ann(4, 1, "mon"), diary, january(5)) == :no_access
+  expect obstacle(ann(4, 1, "mon"), diary, january(9)) == :day_off
+}
