@@ -16,6 +16,13 @@ pub data Diary { working: Weekdays, rain: Set<Int> }
 // Why a customer can't be visited on some day.
 pub type Obstacle = day_off | no_access | rain
 
+// The days that a calendar covers, including both ends.
+pub data Period { first: DayNumber, last: DayNumber } where first <= last
+
+// `customer` is a position in the list of customers, and `due` is the regular date. `day` is when
+// the visit takes place, or none if it's missed.
+pub data Visit { customer: Size, due: Day, day: Day? }
+
 // Returns the regular date that follows the one on `due`.
 pub fn Customer.next_due(self, due: Day) -> Day { due + 7 * @weeks }
 
@@ -41,6 +48,79 @@ fn visit_day(customer: Customer, diary: Diary, due: Day) -> Day? {
   none
 }
 
+// Returns the latest regular date on or before `day`, or the first one if they're all later. The
+// visits before that one have been made or missed by `day`.
+fn Customer.current_due(self, day: DayNumber) -> Day {
+  claim is_regular(self, result)
+  claim result == @start or result <= day
+  claim day < result + 7 * @weeks
+
+  cycle = 7 * @weeks
+  @start + max(day - @start, 0) / cycle * cycle
+}
+
+// Returns one customer's part of `plan`. `position` is theirs in the list of customers.
+fn visits_to(customer: Customer, position: Size, diary: Diary, period: Period) -> List<Visit> {
+  claim every visit in result {
+    visit.customer == position and is_right_day(customer, diary, visit.due, visit.day)
+  }
+
+  claim every due: Day {
+    result.count(visit => visit.due == due)
+      == if is_owed(customer, diary, due, period) { 1 } else { 0 }
+  }
+
+  var visits = List<Visit>(), due = customer.current_due(period.first)
+  proof regular_dates_are_a_cycle_apart(customer, due)
+  while due <= period.last {
+    invariant is_regular(customer, due) and period.first < due + 7 * customer.weeks
+    invariant every other: Day {
+      visits.count(visit => visit.due == other)
+        == if other < due and is_owed(customer, diary, other, period) { 1 } else { 0 }
+    }
+
+    proof regular_dates_are_a_cycle_apart(customer, due)
+
+    day = visit_day(customer, diary, due)
+    was_made_earlier = day is some(made) and made < period.first
+    if not was_made_earlier { visits.push(Visit { customer: position, due, day }) }
+    due = customer.next_due(due)
+  }
+
+  visits
+}
+
+// Returns the visits that are owed on some day of the period, by customer and then by regular date.
+pub fn plan(customers: [Customer], diary: Diary, period: Period) -> List<Visit> {
+  // Every visit is on the right day.
+  claim every visit in result {
+    visit.customer < customers.size
+      and is_right_day(customers[visit.customer], diary, visit.due, visit.day)
+  }
+
+  // Each visit that's owed is there exactly once, and nothing else is.
+  claim every position in 0..customers.size {
+    every due: Day {
+      result.count(visit => visit.customer == position and visit.due == due)
+        == if is_owed(customers[position], diary, due, period) { 1 } else { 0 }
+    }
+  }
+
+  var visits = List<Visit>()
+  for position, customer in customers {
+    invariant every other in 0..customers.size {
+      every due: Day {
+        visits.count(visit => visit.customer == other and visit.due == due)
+          == if other < position and is_owed(customers[other], diary, due, period) { 1 } else { 0 }
+      }
+    }
+
+    visits.append(visits_to(customer, position, diary, period))
+  }
+
+  visits
+}
+
 // The terms below are SPEC.md's rules, for the claims to use.
 
 // The day is dry, is a working day and allows access to the property.
@@ -59,5 +139,27 @@ spec fn is_right_day(customer: Customer, diary: Diary, due: Day, chosen: Day?) -
       and suits(customer, diary, day)
       and every earlier in due..day { not suits(customer, diary, earlier) }
     none => every day in due..next_due { not suits(customer, diary, day) }
+  }
+}
+
+// Regular dates come from the start and the cycle alone, so rain can't shift them.
+spec fn is_regular(customer: Customer, day: Int) -> Bool {
+  day >= customer.start and (day - customer.start) % (7 * customer.weeks) == 0
+}
+
+// A visit is owed from its regular date until it's made or the next one falls due. This says that
+// it's owed on some day of the period.
+spec fn is_owed(customer: Customer, diary: Diary, due: Day, period: Period) -> Bool {
+  is_regular(customer, due)
+    and due <= period.last
+    and period.first < due + 7 * customer.weeks
+    and every day in due..period.first { not suits(customer, diary, day) }
+}
+
+proof fn regular_dates_are_a_cycle_apart(customer: Customer, due: Day) {
+  require is_regular(customer, due)
+  claim is_regular(customer, due + 7 * customer.weeks)
+  claim every other: Day {
+    if is_regular(customer, other) { other == due or (other - due).abs() >= 7 * customer.weeks }
   }
 }

@@ -48,3 +48,39 @@ test "rain is blamed only if nothing else was in the way" {
   expect obstacle(ann(4, 1, "mon"), diary, january(5)) == :no_access
   expect obstacle(ann(4, 1, "mon"), diary, january(9)) == :day_off
 }
+
+// Plans from one date in January to another, and gives each visit as "due>day".
+fn planned(customer: Customer, rain: [Int], first: Int, last: Int) -> Text {
+  period = Period { first: january(first), last: january(last) }
+  plan([customer], rain_on(rain), period)
+    .map(visit => {
+      day = if visit.day is some(made) { "{made - january(0)}" } else { "missed" }
+      "{visit.due - january(0)}>{day}"
+    })
+    .join(" ")
+}
+
+test "visits follow the cycle from the starting date, and there are none before it" {
+  expect planned(ann(11, 1), [], 1, 25) == "11>11 18>18 25>25"
+  expect planned(ann(4, 2), [], 5, 31) == "18>18"
+  expect planned(ann(11, 1), [], 1, 10) == ""
+  expect planned(ann(4, max_weeks), [], 1, 31) == "4>4"
+}
+
+test "later visits stay where they were, even if the replacement day is rained off too" {
+  expect planned(ann(4, 1), [4], 4, 18) == "4>5 11>11 18>18"
+  expect planned(ann(4, 1), [4, 5], 4, 18) == "4>6 11>11 18>18"
+  expect planned(ann(4, 1), [4, 5, 6, 7, 8], 4, 18) == "4>missed 11>11 18>18"
+}
+
+test "a visit that crosses the period's edge is in the plan" {
+  expect planned(ann(8, 4), [8], 4, 10) == "8>11"
+  expect planned(ann(8, 4), [8], 11, 17) == "8>11"
+  expect planned(ann(8, 4), [8], 9, 10) == "8>11"
+  expect planned(ann(8, 4), [8], 12, 17) == ""
+}
+
+test "a missed visit is in the plan until the next one is due" {
+  expect planned(ann(8, 1), [8, 11, 12, 13, 14], 14, 14) == "8>missed"
+  expect planned(ann(8, 1), [8, 11, 12, 13, 14], 15, 15) == "15>15"
+}
