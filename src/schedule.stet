@@ -121,6 +121,66 @@ pub fn plan(customers: [Customer], diary: Diary, period: Period) -> List<Visit> 
   visits
 }
 
+// The cleaner is never sent out in the rain, on a day off, or to a locked gate.
+pub proof fn no_trip_is_wasted(customers: [Customer], diary: Diary, period: Period) {
+  claim every visit in plan(customers, diary, period) {
+    if visit.day is some(day) {
+      not diary.rain.has(day)
+        and diary.working.has(weekday_of(day))
+        and customers[visit.customer].access.has(weekday_of(day))
+    }
+  }
+}
+
+// Nobody's windows are cleaned twice on one day.
+pub proof fn nobody_is_visited_twice_in_a_day(customers: [Customer], diary: Diary, period: Period) {
+  spec visits = plan(customers, diary, period)
+  claim every i in 0..visits.size {
+    every j in 0..i {
+      if visits[i].customer == visits[j].customer and visits[i].day is not none {
+        visits[i].day != visits[j].day
+      }
+    }
+  }
+}
+
+// A customer who expects a visit on a regular date that suits gets it, whatever the weather did on
+// other days.
+pub proof fn rain_never_shifts_a_cycle(
+  customers: [Customer],
+  diary: Diary,
+  period: Period,
+  position: Size,
+  day: DayNumber,
+) {
+  require position < customers.size, period.first <= day <= period.last
+  require is_regular(customers[position], day), suits(customers[position], diary, day)
+  claim any visit in plan(customers, diary, period) {
+    visit.customer == position and visit.day == day
+  }
+}
+
+// A visit that one calendar puts on a day is on that day in every calendar that covers it.
+pub proof fn calendars_agree(customers: [Customer], diary: Diary, one: Period, other: Period) {
+  claim every visit in plan(customers, diary, one) {
+    if visit.day is some(day) and other.first <= day <= other.last {
+      plan(customers, diary, other).has(visit)
+    }
+  }
+
+  if plan(customers, diary, one) returns visits and plan(customers, diary, other) returns others {
+    prove every visit in visits {
+      if visit.day is some(day) and other.first <= day <= other.last { others.has(visit) }
+    } by {
+      spec customer = customers[visit.customer]
+      prove visits.count(each => each.customer == visit.customer and each.due == visit.due) > 0
+      prove is_regular(customer, visit.due)
+      prove is_owed(customer, diary, visit.due, other)
+      prove others.count(each => each.customer == visit.customer and each.due == visit.due) == 1
+    }
+  }
+}
+
 // The terms below are SPEC.md's rules, for the claims to use.
 
 // The day is dry, is a working day and allows access to the property.
