@@ -1,0 +1,81 @@
+// Reads the text of the user's files.
+import csv
+import printf
+import time { DayNumber }
+import unicode
+import ./days
+import ./schedule { Customer, Weeks }
+
+pub data Mistake { line: Int, message: Text }
+
+const columns: [Str; 4] = ["name", "start", "weeks", "access"]
+
+// Reads CSV with a header row. Other columns, such as a phone number, are ignored.
+pub fn parse_customers(text: Str) -> List<Customer> {
+  read_customer_rows(text) catch csv.ParseError(e) {
+    fail Mistake { line: e.line, message: "{e.kind.message()}" }
+  }
+}
+
+fn read_customer_rows(text: Str) -> List<Customer> {
+  var reader = csv.named_reader(text, ',')
+  reader.rename_columns(name => name.trim().lower_ascii())
+  for column in columns {
+    if not reader.names.has(column) {
+      fail Mistake { line: 1, message: "the header has no column called \"{column}\"" }
+    }
+  }
+
+  var customers = List<Customer>(), lines_by_name = Map<Text, Int>()
+  while reader.next() {
+    // A spreadsheet saves an empty row as a line of commas.
+    if reader.row.all(each => each.is_blank()) { continue }
+
+    // A row that was entered twice would put each of its visits on the round twice.
+    customer = parse_customer(reader)
+    key = unicode.name_key(customer.name)
+    if lines_by_name.get(key) is some(earlier) {
+      message = "\"{customer.name}\" is already on line {earlier}"
+      fail Mistake { line: reader.line, message }
+    }
+
+    lines_by_name[key] = reader.line
+    customers.push(customer)
+  }
+
+  customers
+}
+
+// Reads the reader's current row.
+fn parse_customer(reader: csv.Reader) -> Customer {
+  line = reader.line
+  name = cell(reader, "name")
+  if name.is_empty() { fail Mistake { line, message: "the name is blank" } }
+  if printf.replace_control_chars(name) != name {
+    fail Mistake { line, message: "the name has a line break or another control character" }
+  }
+
+  start = parse_date(cell(reader, "start"), line)
+  weeks_text = cell(reader, "weeks")
+  weeks = parse_weeks(weeks_text)
+    else fail unexpected(weeks_text, "a number of weeks from 1 to {schedule.max_weeks}", line)
+  access_text = cell(reader, "access")
+  access = days.parse_weekdays(access_text)
+    else fail unexpected(access_text, "access days such as \"mon-wed fri\" or \"any\"", line)
+  Customer { name, start, weeks, access }
+}
+
+fn cell(reader: csv.Reader, column: Str) -> Text {
+  unicode.trim(reader.get(column) else panic("the header was checked for this column"))
+}
+
+fn parse_weeks(text: Str) -> Weeks? { Weeks.of(try text.to_int()) }
+
+fn parse_date(text: Str, line: Int) -> DayNumber {
+  date = time.Date.parse(text) else fail unexpected(text, "a date such as 2027-01-04", line)
+  date.day_number()
+}
+
+fn unexpected(found: Str, wanted: Str, line: Int) -> Mistake {
+  Mistake { line, message: "expected {wanted}, but found \"{found}\"" }
+}

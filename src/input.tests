@@ -1,0 +1,62 @@
+const header = "name,start,weeks,access\n"
+
+// Returns the mistake in a file of customers, as "line: message".
+fn customer_mistake(text: Str) -> Text {
+  _ = parse_customers(text) catch e { return "{e.line}: {e.message}" }
+  "no mistake"
+}
+
+test "customers are read in the file's order" {
+  customers = parse_customers(header + "Zoë,1970-01-05,4,mon thu\nAnn,1970-01-02,1,any\n")
+  expect customers == [
+    Customer { name: "Zoë", start: 4, weeks: 4, access: Set.of([:monday, :thursday]) },
+    Customer { name: "Ann", start: 1, weeks: 1, access: Set.of(days.Weekday.all) },
+  ]
+  expect parse_customers(header).is_empty()
+}
+
+test "a file from a spreadsheet is read" {
+  text = "\u{feff}Phone, Access ,Name,Weeks,Start\r\n,,,,\r\n\r\n"
+    + "555,\"Mon, Tue\",\"Ann, 3 Elm Road\", 6 , 1970-01-05"
+  expect parse_customers(text) == [
+    Customer { name: "Ann, 3 Elm Road", start: 4, weeks: 6, access: Set.of([:monday, :tuesday]) },
+  ]
+}
+
+test "a bad header is refused" {
+  expect customer_mistake("") == `1: the header has no column called "name"`
+  expect customer_mistake("name,start,weeks,acess\n")
+    == `1: the header has no column called "access"`
+  expect customer_mistake("name,Name,start,weeks,access\n").starts_with("1: ")
+}
+
+test "a bad row is refused, with its line" {
+  expect customer_mistake(header + "\n ,2027-01-04,1,any") == "3: the name is blank"
+  expect customer_mistake(header + "\"A\nB\",2027-01-04,1,any")
+    == "2: the name has a line break or another control character"
+  expect customer_mistake(header + "Ann,2027-02-29,1,any")
+    == `2: expected a date such as 2027-01-04, but found "2027-02-29"`
+  expect customer_mistake(header + "Ann,2027-01-04,1,")
+    == `2: expected access days such as "mon-wed fri" or "any", but found ""`
+  expect customer_mistake(header + "Ann,2027-01-04,1,mon,thu").starts_with("2: ")
+  expect customer_mistake(header + "\"Ann,2027-01-04,1,mon") == "2: a quote isn't closed"
+}
+
+test "a cycle is a whole number of weeks that fits in the calendar" {
+  weeks = each("", "0", "-1", "1.5", "four", "521776", "99999999999999999999")
+  expect customer_mistake(header + "Ann,2027-01-04,{weeks},any")
+    == "2: expected a number of weeks from 1 to 521775, but found \"{weeks}\""
+}
+
+test "a customer who is entered twice is refused" {
+  expect customer_mistake(
+    header + "Zoë,2027-01-04,1,any\nBo,2027-01-04,1,any\n ZOË ,2027-01-05,2,tue"
+  ) == `4: "ZOË" is already on line 2`
+}
+
+test "a damaged file is read or refused, and never causes a panic" (position: u8, byte: u8?) {
+  var bytes = copy (header + "\"Ann, Elm Road\",2027-01-04,4,mon-wed fri\r\n").bytes
+  at = Int(position) % bytes.size
+  if byte is some(replacement) { bytes[at] = replacement } else { bytes.truncate(at) }
+  _ = customer_mistake(bytes.utf8_lossy())
+}
