@@ -71,6 +71,20 @@ fn cell(reader: csv.Reader, column: Str) -> Text {
 
 fn parse_weeks(text: Str) -> Weeks? { Weeks.of(try text.to_int()) }
 
+// Reads one date on each line, in any order. A # starts a comment.
+pub fn parse_rain(text: Str) -> Set<Int> {
+  var rain = Set<Int>()
+
+  // A lone CR ends a line too, or a comment could hide the dates after it.
+  lines = text.trim_prefix("\u{feff}").replace("\r\n", "\n").replace("\r", "\n")
+  for index, line in lines.lines() {
+    date = unicode.trim(line.cut('#').0)
+    if not date.is_empty() { rain.add(parse_date(date, index + 1)) }
+  }
+
+  rain
+}
+
 fn parse_date(text: Str, line: Int) -> DayNumber {
   date = time.Date.parse(text) else fail unexpected(text, "a date such as 2027-01-04", line)
   date.day_number()

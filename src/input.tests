@@ -60,3 +60,14 @@ test "a damaged file is read or refused, and never causes a panic" (position: u8
   if byte is some(replacement) { bytes[at] = replacement } else { bytes.truncate(at) }
   _ = customer_mistake(bytes.utf8_lossy())
 }
+
+test "rain dates may be unsorted, repeated and commented" {
+  expect parse_rain("").is_empty()
+  expect parse_rain("\u{feff}1970-01-09\r\n\n# A wet week\r 1970-01-02 # hail\n1970-01-09")
+    == Set.of([1, 8])
+}
+
+test "a bad rain date is refused, with its line" {
+  date = each("2027-13-01", "4/1/2027", "2027-01-04 2027-01-05")
+  expect parse_rain("2027-01-04\r\n\r\n{date}\r\n") fails Mistake { line: 3, .. }
+}
