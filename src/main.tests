@@ -1,5 +1,6 @@
 // These tests run the real main on a simulated machine.
 import server/scenarios { CommandResult, run_command, start_command, write_file }
+import ./model { Offset, World }
 
 const weekend = "customers rain --from 2027-01-08 --to 2027-01-10"
 
@@ -74,5 +75,17 @@ test "a reader that goes away ends the tool with 141" with scenarios {
     process = start_command(weekend)
     process.close_output()
     expect process.wait_for_exit(1m) == 141
+  })
+}
+
+test "the whole output matches the model" (world: World, a: Offset, b: Offset) with scenarios {
+  first = min(a, b)
+  last = max(a, b)
+  with_tool(() => {
+    write_file("customers", world.customers_file())
+    write_file("rain", world.rain_file())
+    period = "--from {model.date(first)} --to {model.date(last)}"
+    expect run_command("customers rain {period} --work-days {world.working.text()}")
+      == CommandResult { stdout: world.calendar(first, last) }
   })
 }

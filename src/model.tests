@@ -1,0 +1,131 @@
+// A slow version of the whole program, written from SPEC.md, that calls none of the real code. It
+// lives through the days one at a time, and keeps the visit that each customer is waiting for.
+import time
+
+// Days count from Monday 2024-01-01, so that they include a leap day.
+pub type Offset = Int where 0 <= it < 70
+
+type Weeks = Int where 1 <= it <= 6
+
+// One flag for each weekday, from Monday.
+pub data Week { flags: [Bool; 7] } where flags.has(true)
+
+pub data Client { start: Offset, weeks: Weeks, access: Week }
+pub data World { clients: List<Client>, working: Week, is_wet: [Bool; 70] }
+
+const weekday_names: [Str; 7] = ["Mon", "Tue", "Wed", "Thu", "Fri", "Sat", "Sun"]
+
+pub fn date(day: Int) -> Text {
+  new_year = time.Date.of(2024, 1, 1) else panic("that's a date")
+  "{new_year.plus_days(day) else panic("the model's days are few")}"
+}
+
+fn long_date(day: Int) -> Text { "{weekday_names[day % 7]} {date(day)}" }
+
+pub fn Week.text(self) -> Text {
+  var names = List<Str>()
+  for weekday, is_set in @flags {
+    if is_set { names.push(weekday_names[weekday]) }
+  }
+
+  names.join(",")
+}
+
+pub fn World.customers_file(self) -> Text {
+  var text = "name,start,weeks,access\n"
+  for id, client in @clients {
+    text.add("C{id},{date(client.start)},{client.weeks},\"{client.access.text()}\"\n")
+  }
+
+  text
+}
+
+pub fn World.rain_file(self) -> Text {
+  var text = ""
+  for day, is_wet in reverse @is_wet {
+    if is_wet { text.add("{date(day)}\n") }
+  }
+
+  text
+}
+
+fn World.rains(self, day: Int) -> Bool { day < @is_wet.size and @is_wet[day] }
+
+fn World.excuse(self, client: Client, day: Int) -> Text? {
+  if not @working.flags[day % 7] { return "day off" }
+  if not client.access.flags[day % 7] { return "no access" }
+  if @rains(day) { "rain" } else { none }
+}
+
+// How a visit ended: it was made on `day`, or the next one fell due on `day`.
+data Ending { id: Int, due: Int, excuse: Text?, day: Int, was_made: Bool }
+
+fn World.endings(self) -> List<Ending> {
+  var endings = List<Ending>()
+  for id, client in @clients {
+    var waiting: Int? = none, next_due: Int = client.start
+    for day in 0..=70 + 6 * 7 {
+      if day == next_due {
+        if waiting is some(due) {
+          endings.push(Ending { id, due, excuse: @excuse(client, due), day, was_made: false })
+        }
+
+        waiting = day
+        next_due += 7 * client.weeks
+      }
+
+      if waiting is some(due) and @excuse(client, day) is none {
+        endings.push(Ending { id, due, excuse: @excuse(client, due), day, was_made: true })
+        waiting = none
+      }
+    }
+  }
+
+  endings
+}
+
+pub fn World.calendar(self, first: Offset, last: Offset) -> Text {
+  var rounds: List<Text> = List.filled(last + 1, "")
+  var moved_past = "", missed = "", missed_earlier = ""
+  for ending in @endings() {
+    if ending.due > last { continue }
+    name = "  C{ending.id}"
+    original = "{long_date(ending.due)} ({ending.excuse else "none"})"
+    if not ending.was_made {
+      line = "{name} - due {original}, no suitable day before {long_date(ending.day)}\n"
+      if ending.due >= first {
+        missed += line
+      } else if ending.day > first {
+        missed_earlier += line
+      }
+    } else if ending.day > last {
+      moved_past += "{name} - moved from {original} to {long_date(ending.day)}\n"
+    } else if ending.day > ending.due {
+      rounds[ending.day] += "{name} - moved from {original}\n"
+    } else {
+      rounds[ending.day] += "{name}\n"
+    }
+  }
+
+  var text = ""
+  for day in first..=last {
+    text += long_date(day)
+    if not @working.flags[day % 7] {
+      text += ": day off"
+    } else if @rains(day) {
+      text += ": rained off"
+    } else if rounds[day] == "" {
+      text += ": no visits"
+    }
+
+    text += "\n{rounds[day]}"
+  }
+
+  if moved_past != "" { text += "\nMoved past the end of this period\n{moved_past}" }
+  if missed != "" { text += "\nMissed\n{missed}" }
+  if missed_earlier != "" {
+    text += "\nMissed, and was due before this period\n{missed_earlier}"
+  }
+
+  text
+}
