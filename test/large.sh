@@ -1,0 +1,31 @@
+#!/bin/sh
+# Runs the built program, $PROGRAM, on a long list of customers and on the longest period.
+set -eu
+
+expect_count() {
+  count=$(grep -c -- "$1" out) || true
+  [ "$count" = "$2" ] || { echo "expected $2 lines like '$1', but got $count"; exit 1; }
+}
+
+# 20,000 weekly customers for 52 weeks. Half can only be visited on Mondays, and one Monday is wet.
+awk 'BEGIN {
+  print "name,start,weeks,access"
+  for (i = 0; i < 20000; i++) print "Customer " i ",2027-01-04,1," (i % 2 ? "mon" : "any")
+}' > customers
+echo 2027-03-01 > rain
+"$PROGRAM" customers rain --from 2027-01-04 --to 2028-01-02 > out
+expect_count '^  Customer' 1040000
+expect_count 'moved from Mon 2027-03-01 (rain)$' 10000
+expect_count 'no suitable day before Mon 2027-03-08$' 10000
+
+# The whole calendar, with the shortest cycle, and the longest for a property that's never open on
+# a working day.
+cat > customers <<'END'
+name,start,weeks,access
+Weekly,0000-01-03,1,any
+Never,9999-12-26,521775,sun
+END
+"$PROGRAM" customers rain --from 0000-01-01 --to 9999-12-31 > out
+expect_count '^... [0-9]' 3652425
+expect_count '^  Weekly' 521775
+expect_count '^  Never - due Sun 9999-12-26 (day off), no suitable day before Sun 19999-12-26$' 1
