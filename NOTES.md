@@ -12,3 +12,11 @@
 5. Rain never shifts a customer's cycle.
 6. A day's round is the same whichever period I ask for.
 7. A mistake in my files is reported, and never skipped.
+
+## Other rules
+- Names that differ only in case or in the spaces around them count as the same customer, and are refused. So is a name with a control character.
+- A blank access cell is refused, and isn't taken to mean any day.
+- Weekdays may be short or full English names, in any case. A range may run over the weekend, as in `sat-mon`.
+- A cycle is at most 521,775 weeks, which is the length of the calendar.
+- Only the first mistake in the files is reported, and then no calendar is printed.
+- If several things are in the way on a regular date, the reason shown is a day off first, then no access, then rain.
