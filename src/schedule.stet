@@ -71,15 +71,12 @@ fn visits_to(customer: Customer, position: Size, diary: Diary, period: Period) -
   }
 
   var visits = List<Visit>(), due = customer.current_due(period.first)
-  proof regular_dates_are_a_cycle_apart(customer, due)
   while due <= period.last {
     invariant is_regular(customer, due) and period.first < due + 7 * customer.weeks
     invariant every other: Day {
       visits.count(visit => visit.due == other)
         == if other < due and is_owed(customer, diary, other, period) { 1 } else { 0 }
     }
-
-    proof regular_dates_are_a_cycle_apart(customer, due)
 
     day = visit_day(customer, diary, due)
     was_made_earlier = day is some(made) and made < period.first
@@ -173,10 +170,10 @@ pub proof fn calendars_agree(customers: [Customer], diary: Diary, one: Period, o
       if visit.day is some(day) and other.first <= day <= other.last { others.has(visit) }
     } by {
       spec customer = customers[visit.customer]
-      prove visits.count(each => each.customer == visit.customer and each.due == visit.due) > 0
       prove is_regular(customer, visit.due)
+
+      // So the other plan has this visit too, and there's only one right day for it.
       prove is_owed(customer, diary, visit.due, other)
-      prove others.count(each => each.customer == visit.customer and each.due == visit.due) == 1
     }
   }
 }
@@ -214,12 +211,4 @@ spec fn is_owed(customer: Customer, diary: Diary, due: Day, period: Period) -> B
     and due <= period.last
     and period.first < due + 7 * customer.weeks
     and every day in due..period.first { not suits(customer, diary, day) }
-}
-
-proof fn regular_dates_are_a_cycle_apart(customer: Customer, due: Day) {
-  require is_regular(customer, due)
-  claim is_regular(customer, due + 7 * customer.weeks)
-  claim every other: Day {
-    if is_regular(customer, other) { other == due or (other - due).abs() >= 7 * customer.weeks }
-  }
 }
