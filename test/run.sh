@@ -45,3 +45,20 @@ expect_text err 'no such file or folder'
 
 expect_exit 0 "$PROGRAM" --help
 expect_text out usage
+
+# Prints the example's calendar up to the date $1, to whatever is open as descriptor 3.
+print_until() {
+  "$PROGRAM" "$example/customers.csv" "$example/rain.txt" --from 2027-01-04 --to "$1" >&3
+}
+
+# A short calendar is lost when it's flushed at the end, and a long one partway through.
+for last in 2027-01-04 2127-01-04; do
+  expect_exit 3 print_until "$last" 3< /dev/null  # This is only open for reading.
+  expect_text err 'rounds: the output is incomplete'
+
+  # Not every system has this device.
+  if [ -c /dev/full ]; then
+    expect_exit 3 print_until "$last" 3> /dev/full
+    expect_text err 'rounds: the output is incomplete: "standard output": the disk is full'
+  fi
+done
