@@ -56,3 +56,50 @@ pub fn parse_weekdays(text: Str) -> Weekdays? {
 
   if weekdays.is_empty() { none } else { weekdays }
 }
+
+// Each date has the weekday that the standard library gives it, which counts from 1 for Monday.
+pub proof fn weekdays_match_the_calendar(date: time.Date) {
+  claim date.weekday() == match weekday_of(date.day_number()) {
+    :monday => 1
+    :tuesday => 2
+    :wednesday => 3
+    :thursday => 4
+    :friday => 5
+    :saturday => 6
+    :sunday => 7
+  }
+}
+
+// Weekdays repeat every seven days, which settles them beyond the last time.Date too.
+pub proof fn weekdays_repeat(one: Day, other: Day) {
+  claim (weekday_of(one) == weekday_of(other)) == ((one - other) % 7 == 0)
+}
+
+// A date is printed as the user wrote it, after its weekday.
+pub proof fn dates_are_printed_as_given(date: time.Date) {
+  spec day = date.day_number()
+  claim day_text(day) == "{weekday_of(day).short_name} {date.text()}"
+
+  // day_text finds this date, which is a whole number of 400 years away.
+  spec eras = (date.year - 1970).floor_div(400)
+  spec twin = time.Date { ..date, year: date.year - 400 * eras }
+  calendar_repeats(twin, date, eras)
+  prove 0 <= time.epoch_day(twin) < days_in_400_years
+  prove day.floor_div(days_in_400_years) == eras
+  prove day.floor_mod(days_in_400_years) == time.epoch_day(twin)
+  time.epoch_day_round_trip(twin)
+}
+
+proof fn calendar_repeats(one: time.Date, other: time.Date, eras: Int) {
+  require other.year == one.year + 400 * eras, other.month == one.month, other.day == one.day
+  claim time.epoch_day(other) == time.epoch_day(one) + days_in_400_years * eras by {
+    cases one.month
+  }
+
+  prove (other.year + 399) / 4 == (one.year + 399) / 4 + 100 * eras
+  prove (other.year + 399) / 100 == (one.year + 399) / 100 + 4 * eras
+  prove (other.year + 399) / 400 == (one.year + 399) / 400 + eras
+  prove other.year % 4 == one.year % 4
+  prove other.year % 100 == one.year % 100
+  prove other.year % 400 == one.year % 400
+}
