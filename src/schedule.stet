@@ -70,8 +70,12 @@ fn visits_to(customer: Customer, position: Size, diary: Diary, period: Period) -
       == if is_owed(customer, diary, due, period) { 1 } else { 0 }
   }
 
+  claim is_in_order(result)
+
   var visits = List<Visit>(), due = customer.current_due(period.first)
   while due <= period.last {
+    invariant is_in_order(visits)
+    invariant every visit in visits { visit.customer == position and visit.due < due }
     invariant is_regular(customer, due) and period.first < due + 7 * customer.weeks
     invariant every other: Day {
       visits.count(visit => visit.due == other)
@@ -103,8 +107,12 @@ pub fn plan(customers: [Customer], diary: Diary, period: Period) -> List<Visit> 
     }
   }
 
+  claim is_in_order(result)
+
   var visits = List<Visit>()
   for position, customer in customers {
+    invariant is_in_order(visits)
+    invariant every visit in visits { visit.customer < position }
     invariant every other in 0..customers.size {
       every due: Day {
         visits.count(visit => visit.customer == other and visit.due == due)
@@ -211,4 +219,15 @@ spec fn is_owed(customer: Customer, diary: Diary, due: Day, period: Period) -> B
     and due <= period.last
     and period.first < due + 7 * customer.weeks
     and every day in due..period.first { not suits(customer, diary, day) }
+}
+
+// Visits are in the order of the customers' file, and one customer's are by regular date.
+pub spec fn is_in_order(visits: [Visit]) -> Bool {
+  every i in 0..visits.size {
+    every j in 0..i { comes_before(visits[j], visits[i]) }
+  }
+}
+
+pub spec fn comes_before(one: Visit, other: Visit) -> Bool {
+  one.customer < other.customer or (one.customer == other.customer and one.due < other.due)
 }
