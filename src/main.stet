@@ -43,9 +43,8 @@ fn run(options: Options) {
   diary = Diary { working, rain }
   period = Period { first: options.first.day_number(), last: options.last.day_number() }
 
-  io.with_stdout(add => {
-    report.print_calendar(customers, diary, period, line => add("{line}\n"))
-  }) catch e {
+  // with_stdout flushes what was printed, and fails if any of it was lost.
+  io.with_stdout(_ => report.print_calendar(customers, diary, period)) catch e {
     fail Failure.lost_output("the output is incomplete: {e.text()}")
   }
 }

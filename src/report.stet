@@ -1,6 +1,9 @@
 // Lays out a period's visits as text.
+import io
 import ./days { Day, day_text, weekday_of }
 import ./schedule { Customer, Diary, Obstacle, Period, Visit }
+
+part report_rules
 
 // The lists that follow the days, of the visits that are on none of their rounds.
 table Notice     | heading: Str {
@@ -28,6 +31,8 @@ table obstacle_text(obstacle: Obstacle) -> Str {
 }
 
 fn day_heading(day: Day, diary: Diary, has_visits: Bool) -> Text {
+  claim result == day_line(day, diary, has_visits)
+
   date = day_text(day)
   if has_visits { return date }
   if not diary.working.has(weekday_of(day)) { return "{date}: day off" }
@@ -35,6 +40,8 @@ fn day_heading(day: Day, diary: Diary, has_visits: Bool) -> Text {
 }
 
 fn visit_text(visit: Visit, customer: Customer, diary: Diary, period: Period) -> Text {
+  claim result == customer.name.bytes + note_on(visit, customer, diary, period)
+
   if visit.day == visit.due { return customer.name }
 
   obstacle = schedule.obstacle(customer, diary, visit.due)
@@ -49,29 +56,53 @@ fn visit_text(visit: Visit, customer: Customer, diary: Diary, period: Period) ->
   "{customer.name} - {note}"
 }
 
-// Passes each line of the calendar to `print`. A section's visits keep the customers' order.
-pub fn print_calendar<E>(
-  customers: [Customer],
-  diary: Diary,
-  period: Period,
-  print: fn(Str) fails E,
-) {
-  sections = schedule.plan(customers, diary, period).group_by(visit => section_of(visit, period))
-
-  for day in period.first..=period.last {
-    print(day_heading(day, diary, has_visits: sections.has(:round(day))))
-    round = sections.get(:round(day)) else continue
-    for visit in round {
-      print("  {visit_text(visit, customers[visit.customer], diary, period)}")
-    }
+// A section that has no visits is left out.
+fn group_into_sections(visits: [Visit], period: Period) -> Map<Section, List<Visit>> {
+  claim every section: Section {
+    result.has(section) == (listed(visits, section, period).size > 0)
   }
 
-  for notice in Notice.all {
+  claim every section: Section {
+    if result.get(section) is some(group) { group == listed(visits, section, period) }
+  }
+
+  visits.group_by(visit => section_of(visit, period))
+}
+
+fn print_visits(visits: [Visit], customers: [Customer], diary: Diary, period: Period) {
+  claim io.printed() == visit_lines(visits, customers, diary, period)
+
+  for at, visit in visits {
+    invariant io.printed() == visit_lines(visits[..at], customers, diary, period)
+
+    Console.print("  {visit_text(visit, customers[visit.customer], diary, period)}")
+  }
+}
+
+// Prints each day's round, and then the notices. A section's visits keep the customers' order.
+pub fn print_calendar(customers: [Customer], diary: Diary, period: Period) {
+  spec planned = schedule.plan(customers, diary, period)
+  spec calendar = Calendar { planned, customers, diary, period }
+  claim io.printed() == calendar.text()
+
+  sections = group_into_sections(schedule.plan(customers, diary, period), period)
+
+  for day in period.first..period.last + 1 {
+    invariant io.printed() == calendar.rounds_before(day)
+
+    Console.print(day_heading(day, diary, has_visits: sections.has(:round(day))))
+    round = sections.get(:round(day)) else continue
+    print_visits(round, customers, diary, period)
+  }
+
+  for at, notice in Notice.all {
+    invariant io.printed()
+      == calendar.rounds_before(period.last + 1)
+        + Notice.all[..at].flat_map(each => calendar.notice_text(each))
+
     visits = sections.get(:notice(notice)) else continue
-    print("")
-    print(notice.heading)
-    for visit in visits {
-      print("  {visit_text(visit, customers[visit.customer], diary, period)}")
-    }
+    Console.print("")
+    Console.print(notice.heading)
+    print_visits(visits, customers, diary, period)
   }
 }

@@ -1,5 +1,8 @@
+import system { FakeStdout }
 import time
 import ./input
+
+with Stdout, Console = FakeStdout.new()
 
 fn day(date: Str) -> time.DayNumber {
   (time.Date.parse(date) else panic("that's a date")).day_number()
@@ -10,12 +13,8 @@ fn calendar(rows: Str, rain: [Str], first: Str, last: Str) -> Text {
   customers = input.parse_customers("name,start,weeks,access\n{rows}")
   working = days.parse_weekdays("mon-fri") else panic("those are weekdays")
   diary = Diary { working, rain: input.parse_rain(rain.join("\n")) }
-  var lines = List<Text>()
-  print_calendar(customers, diary, Period { first: day(first), last: day(last) }, line => {
-    lines.push(line)
-  })
-
-  lines.join("\n")
+  print_calendar(customers, diary, Period { first: day(first), last: day(last) })
+  Stdout.out.utf8_lossy().strip_suffix("\n") else panic("the last line has no ending")
 }
 
 test "each day has its round in the file's order, and a moved visit shows its original date" {
