@@ -3,7 +3,7 @@ import io
 import ./days { Day, day_text, weekday_of }
 import ./schedule { Customer, Diary, Obstacle, Period, Visit }
 
-part report_rules
+part report_rules, report_proofs
 
 // The lists that follow the days, of the visits that are on none of their rounds.
 table Notice     | heading: Str {

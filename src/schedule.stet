@@ -214,7 +214,7 @@ spec fn is_regular(customer: Customer, day: Int) -> Bool {
 
 // A visit is owed from its regular date until it's made or the next one falls due. This says that
 // it's owed on some day of the period.
-spec fn is_owed(customer: Customer, diary: Diary, due: Day, period: Period) -> Bool {
+pub spec fn is_owed(customer: Customer, diary: Diary, due: Day, period: Period) -> Bool {
   is_regular(customer, due)
     and due <= period.last
     and period.first < due + 7 * customer.weeks
