@@ -78,14 +78,69 @@ test "a reader that goes away ends the tool with 141" with scenarios {
   })
 }
 
+// Runs the command on the world's files.
+fn run_on(world: World, first: Int, last: Int) -> CommandResult {
+  write_file("customers", world.customers_file())
+  write_file("rain", world.rain_file())
+  period = "--from {model.date(first)} --to {model.date(last)}"
+  run_command("customers rain {period} --work-days {world.working.text()}")
+}
+
 test "the whole output matches the model" (world: World, a: Offset, b: Offset) with scenarios {
   first = min(a, b)
   last = max(a, b)
   with_tool(() => {
-    write_file("customers", world.customers_file())
-    write_file("rain", world.rain_file())
-    period = "--from {model.date(first)} --to {model.date(last)}"
-    expect run_command("customers rain {period} --work-days {world.working.text()}")
-      == CommandResult { stdout: world.calendar(first, last) }
+    expect run_on(world, first, last) == CommandResult { stdout: world.calendar(first, last) }
+  })
+}
+
+// Reads a printed calendar, and returns the name and the regular date of each visit that's on a
+// round or under the plain heading "Missed".
+fn settled_visits(calendar: Str) -> List<Text> {
+  var visits = List<Text>(), heading: Text = ""
+  for line in calendar.lines() {
+    if not line.starts_with("  ") {
+      heading = line
+    } else if heading == "Missed" or first_date(heading) is not none {
+      due = first_date(line) else first_date(heading) else panic("a missed visit has no date")
+      visits.push("{line.trim().cut(' ').0} {due}")
+    }
+  }
+
+  visits
+}
+
+fn first_date(line: Str) -> time.Date? {
+  line.words().filter_map(word => time.Date.parse(word)).first()
+}
+
+test "two calendars in a row both mention a visit, but only one settles it" with scenarios {
+  with_tool(() => {
+    write_file("customers", "name,start,weeks,access\nAnn,2027-01-08,1,any\nBo,2027-01-08,1,fri")
+    earlier = run_command(weekend).stdout
+    later = run_command("customers rain --from 2027-01-11 --to 2027-01-14").stdout
+    expect ["Ann", "Bo"].all(name => earlier.contains(name) and later.contains(name))
+    expect settled_visits(earlier) == ["Bo 2027-01-08"]
+    expect settled_visits(later) == ["Ann 2027-01-08"]
+  })
+}
+
+test "two calendars in a row settle each regular visit exactly once" (world: World, edge: Offset)
+    with scenarios {
+  last = 16 * 7  // Everyone has had a whole cycle by then.
+  with_tool(() => {
+    settled = settled_visits(run_on(world, 0, edge).stdout)
+      + settled_visits(run_on(world, edge + 1, last).stdout)
+    expect settled.sorted() == settled_visits(run_on(world, 0, last).stdout).sorted()
+
+    distinct = Set.of(settled)
+    expect distinct.size == settled.size
+    for id, client in world.clients {
+      var due: Int = client.start
+      while due + 7 * client.weeks <= last {
+        expect distinct.has("C{id} {model.date(due)}")
+        due += 7 * client.weeks
+      }
+    }
   })
 }

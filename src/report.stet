@@ -1,5 +1,6 @@
 // Lays out a period's visits as text.
 import io
+import time
 import ./days { Day, day_text, weekday_of }
 import ./schedule { Customer, Diary, Obstacle, Period, Visit }
 

@@ -33,6 +33,89 @@ pub proof fn sections_keep_the_order(customers: [Customer], diary: Diary, period
   claim every section: Section { schedule.is_in_order(listed(planned, section, period)) }
 }
 
+// A calendar settles a visit just if it covers the day when that's made, or its regular date if
+// it's missed. So calendars that follow each other without a gap settle it exactly once.
+pub proof fn one_date_settles_a_visit(
+  customers: [Customer],
+  diary: Diary,
+  period: Period,
+  visit: Visit,
+) {
+  require visit.customer < customers.size
+  require time.DayNumber.of(visit.due) is not none  // No calendar has one that's due after 9999.
+  require schedule.is_regular(customers[visit.customer], visit.due)
+  require schedule.is_right_day(customers[visit.customer], diary, visit.due, visit.day)
+  claim times_settled(schedule.plan(customers, diary, period), period, visit.customer, visit.due)
+    == if period.first <= (visit.day else visit.due) <= period.last { 1 } else { 0 }
+
+  if schedule.plan(customers, diary, period) returns planned {
+    prove every other in planned {
+      if other.customer == visit.customer and other.due == visit.due { other.day == visit.day }
+    }
+
+    prove every other in planned {
+      schedule.is_owed(customers[other.customer], diary, other.due, period)
+    }
+
+    settled_by_its_date(planned, period, visit)
+    prove if period.first <= (visit.day else visit.due) <= period.last {
+      schedule.is_owed(customers[visit.customer], diary, visit.due, period)
+    }
+  }
+}
+
+// Two calendars that don't overlap never both send the cleaner to a visit or report it as missed,
+// and nor does one send them to a visit that the other reports as missed.
+pub proof fn no_visit_is_settled_twice(
+  customers: [Customer],
+  diary: Diary,
+  earlier: Period,
+  later: Period,
+  position: Size,
+  due: Day,
+) {
+  require position < customers.size, earlier.last < later.first
+  claim times_settled(schedule.plan(customers, diary, earlier), earlier, position, due)
+      + times_settled(schedule.plan(customers, diary, later), later, position, due)
+    <= 1
+
+  if schedule.plan(customers, diary, earlier) returns planned
+      and schedule.plan(customers, diary, later) returns others {
+    if planned.first_where(visit => visit.customer == position and visit.due == due)
+        is some(visit) {
+      prove schedule.is_owed(customers[position], diary, due, earlier)
+      one_date_settles_a_visit(customers, diary, earlier, visit)
+      one_date_settles_a_visit(customers, diary, later, visit)
+    } else {
+      prove planned.count(each => each.customer == position and each.due == due) == 0
+      prove others.count(each => each.customer == position and each.due == due) <= 1
+      settled_only_if_planned(planned, earlier, position, due)
+      settled_only_if_planned(others, later, position, due)
+    }
+  }
+}
+
+proof fn settled_by_its_date(planned: [Visit], period: Period, visit: Visit) {
+  require every other in planned { other.due <= period.last }
+  require every other in planned {
+    if other.customer == visit.customer and other.due == visit.due { other.day == visit.day }
+  }
+
+  spec times_planned =
+    planned.count(other => other.customer == visit.customer and other.due == visit.due)
+  claim times_settled(planned, period, visit.customer, visit.due)
+    == if period.first <= (visit.day else visit.due) <= period.last { times_planned } else { 0 }
+
+  rounds_add_up(planned, period, visit.customer, visit.due, period.last + 1)
+}
+
+proof fn settled_only_if_planned(planned: [Visit], period: Period, position: Size, due: Day) {
+  claim times_settled(planned, period, position, due)
+    <= planned.count(visit => visit.customer == position and visit.due == due)
+
+  rounds_add_up(planned, period, position, due, period.last + 1)
+}
+
 // Each visit is in exactly one section, unless it was made before the period.
 proof fn sections_add_up(planned: [Visit], period: Period, position: Size, due: Day) {
   require every visit in planned {
@@ -81,6 +164,12 @@ proof fn rounds_add_up(planned: [Visit], period: Period, position: Size, due: Da
 spec fn times_printed(planned: [Visit], period: Period, position: Size, due: Day) -> Int {
   times_on_rounds(planned, period, position, due, period.last + 1)
     + Notice.all.sum(notice => times_under(:notice(notice), planned, period, position, due))
+}
+
+// A calendar settles a visit by having it on a round, or under the plain heading "Missed".
+spec fn times_settled(planned: [Visit], period: Period, position: Size, due: Day) -> Int {
+  times_on_rounds(planned, period, position, due, period.last + 1)
+    + times_under(:notice(:missed), planned, period, position, due)
 }
 
 // This covers the days of the period before `end`.

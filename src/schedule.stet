@@ -197,7 +197,7 @@ spec fn suits(customer: Customer, diary: Diary, day: Day) -> Bool {
 
 // A visit is on the earliest day that suits, from its regular date up to but not including the next
 // one. It's missed only if there's no such day.
-spec fn is_right_day(customer: Customer, diary: Diary, due: Day, chosen: Day?) -> Bool {
+pub spec fn is_right_day(customer: Customer, diary: Diary, due: Day, chosen: Day?) -> Bool {
   next_due = due + 7 * customer.weeks
   match chosen {
     some(day) => due <= day < next_due
@@ -208,7 +208,7 @@ spec fn is_right_day(customer: Customer, diary: Diary, due: Day, chosen: Day?) -
 }
 
 // Regular dates come from the start and the cycle alone, so rain can't shift them.
-spec fn is_regular(customer: Customer, day: Int) -> Bool {
+pub spec fn is_regular(customer: Customer, day: Int) -> Bool {
   day >= customer.start and (day - customer.start) % (7 * customer.weeks) == 0
 }
 
