@@ -71,3 +71,58 @@ test "a bad rain date is refused, with its line" {
   date = each("2027-13-01", "4/1/2027", "2027-01-04 2027-01-05")
   expect parse_rain("2027-01-04\r\n\r\n{date}\r\n") fails Mistake { line: 3, .. }
 }
+
+// Returns the dates in a rain file, or fails with the first line that has a mistake. It goes
+// through the characters one at a time, and calls none of the real code.
+fn model_rain(text: Str) -> Set<Int> {
+  var entries: List<Text> = [""], is_comment = false, previous: Char = ' '
+  for char in text.chars {
+    if char == '\r' or (char == '\n' and previous != '\r') {
+      entries.push("")
+      is_comment = false
+    } else if char == '#' {
+      is_comment = true
+    } else if not is_comment {
+      entries[entries.size - 1].push_char(char)
+    }
+
+    previous = char
+  }
+
+  var rain = Set<Int>()
+  for index, entry in entries {
+    if entry.chars.all(char => char.is_space()) { continue }
+    date = time.Date.parse(unicode.trim(entry)) else fail Mistake { line: index + 1, message: "" }
+    rain.add(date.day_number())
+  }
+
+  rain
+}
+
+// Returns each text that one slip makes of this one: it's cut short, or a character is left out,
+// added or mistyped.
+fn damaged_copies(text: Str) -> List<Text> {
+  var copies = List<Text>()
+  for at in 0..text.size {
+    (head, tail) = (text[..at], text[at + 1..])
+    copies.push(head)
+    copies.push("{head}{tail}")
+    for typo in "019-,\"# \t\r\nxA\u{0}\u{a0}é".chars {
+      copies.push("{head}{typo}{text[at..]}")
+      copies.push("{head}{typo}{tail}")
+    }
+  }
+
+  copies
+}
+
+test "a damaged rain file gives all its dates, or is refused at its first bad line" {
+  for text in damaged_copies("2027-01-04\r\n# Wet\r2027-02-28 # hail\n\n 2026-12-31\n2027-01-04") {
+    expected = model_rain(text) catch mistake {
+      expect parse_rain(text) fails Mistake { line, .. } and line == mistake.line
+      continue
+    }
+
+    expect parse_rain(text) == expected
+  }
+}
