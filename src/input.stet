@@ -26,10 +26,13 @@ fn read_customer_rows(text: Str) -> List<Customer> {
     }
   }
 
+  refuse_hidden_rows(reader.names, line: 1)
+
   var customers = List<Customer>(), lines_by_name = Map<Text, Int>()
   while reader.next() {
     // A spreadsheet saves an empty row as a line of commas.
     if reader.row.all(each => each.is_blank()) { continue }
+    refuse_hidden_rows(reader.row, reader.line)
 
     // A row that was entered twice would put each of its visits on the round twice.
     customer = parse_customer(reader)
@@ -44,6 +47,21 @@ fn read_customer_rows(text: Str) -> List<Customer> {
   }
 
   customers
+}
+
+// Two stray quotes in one column, such as ditto marks, are valid CSV for a single cell that takes
+// in everything between them. Such a cell has a line break, a row's worth of commas and a start
+// date.
+fn refuse_hidden_rows(row: [Text], line: Int) {
+  for text in row {
+    if not text.has('\n') or text.count(",") < row.size - 1 { continue }
+    if text.replace("\n", ",")
+        .split(',')
+        .any(part => time.Date.parse(unicode.trim(part)) is not none) {
+      message = "a quote here isn't closed until a later line, which hides a customer"
+      fail Mistake { line, message }
+    }
+  }
 }
 
 // Reads the reader's current row.

@@ -126,3 +126,22 @@ test "a damaged rain file gives all its dates, or is refused at its first bad li
     expect parse_rain(text) == expected
   }
 }
+
+test "two stray quotes in an ignored column don't hide a customer" {
+  message = "a quote here isn't closed until a later line, which hides a customer"
+  (ann, bo) = ("Ann,2027-01-04,1,any", "Bo, 2027-01-05 ,1,any")
+  end = each("\n", "\r\n")
+  expect customer_mistake("name,start,weeks,access,pays{end}{ann},\"{end}{bo},\"") == "2: {message}"
+  expect customer_mistake("town,name,start,weeks,access{end}\",{ann}{end}\",{bo}") == "2: {message}"
+  expect customer_mistake("name,start,weeks,access,\"gap{end}{ann},30\"{end}{bo},")
+    == "1: {message}"
+  expect customer_mistake(
+    "start,gap,name,weeks,access{end}2027-01-04,\"tight,Ann,1,any{end}2027-01-05,30\",Bo,1,any"
+  ) == "2: {message}"
+}
+
+test "an address or a note in an ignored column may have several lines" {
+  note = each("Flat 1, 3 Elm Road,\nOld Town, Leeds, UK", "Last paid\n2026-12-07, in cash")
+  customers = parse_customers("name,start,weeks,access,note\nAnn,2027-01-04,1,any,\"{note}\"")
+  expect customers.size == 1
+}
