@@ -12,6 +12,20 @@ const columns: [Str; 4] = ["name", "start", "weeks", "access"]
 
 // Reads CSV with a header row. Other columns, such as a phone number, are ignored.
 pub fn parse_customers(text: Str) -> List<Customer> {
+  // No row is dropped: unless the file is refused, each one that isn't blank gives a customer.
+  claim if succeeds { result.size == filled_rows(rows_below_header(text)) }
+
+  // Nobody is entered twice, and each name takes up exactly one line of a calendar.
+  claim if succeeds {
+    every i in 0..result.size {
+      every j in 0..i { result[i].name != result[j].name }
+    }
+  }
+
+  claim if succeeds {
+    every customer in result { is_one_line(customer.name) }
+  }
+
   read_customer_rows(text) catch csv.ParseError(e) {
     fail Mistake { line: e.line, message: "{e.kind.message()}" }
   }
@@ -30,6 +44,18 @@ fn read_customer_rows(text: Str) -> List<Customer> {
 
   var customers = List<Customer>(), lines_by_name = Map<Text, Int>()
   while reader.next() {
+    invariant reader.separator_byte() == ',' and not reader.is_exact()
+    invariant customers.size + filled_rows(csv.table_of(reader.remaining(), ','))
+      == filled_rows(rows_below_header(text))
+    invariant every each in customers { is_one_line(each.name) }
+    invariant every each in customers {
+      unicode.name_key(each.name) returns _ and lines_by_name.has(unicode.name_key(each.name))
+    }
+
+    invariant every i in 0..customers.size {
+      every j in 0..i { customers[i].name != customers[j].name }
+    }
+
     // A spreadsheet saves an empty row as a line of commas.
     if reader.row.all(each => each.is_blank()) { continue }
     refuse_hidden_rows(reader.row, reader.line)
@@ -66,6 +92,16 @@ fn refuse_hidden_rows(row: [Text], line: Int) {
 
 // Reads the reader's current row.
 fn parse_customer(reader: csv.Reader) -> Customer {
+  // A cell that can't be read is never replaced by a guess.
+  claim if succeeds {
+    result.name == cell(reader, "name")
+      and spells_day(cell(reader, "start"), result.start)
+      and cell(reader, "weeks").to_int() == result.weeks
+      and days.parse_weekdays(cell(reader, "access")) == result.access
+  }
+
+  claim if succeeds { is_one_line(result.name) }
+
   line = reader.line
   name = cell(reader, "name")
   if name.is_empty() { fail Mistake { line, message: "the name is blank" } }
@@ -145,4 +181,21 @@ spec fn rain_entry(line: Str) -> [u8] { unicode.trim(line.cut('#').0) }
 
 spec fn is_rain_line(line: Str) -> Bool {
   rain_entry(line) == "" or time.parsed_date(rain_entry(line)) is not none
+}
+
+spec fn rows_below_header(text: Str) -> List<List<List<u8>>> {
+  csv.table_of(csv.after_records(csv.without_bom(text, true), ',', exact: false, n: 1), ',')
+}
+
+// Counts the rows that aren't blank.
+spec fn filled_rows(rows: [List<List<u8>>]) -> Int { rows.count(row => not is_blank_row(row)) }
+
+spec fn is_blank_row(row: [List<u8>]) -> Bool {
+  every text in row {
+    every char in utf8_chars(text) { is_blank_char(char) }
+  }
+}
+
+spec fn is_one_line(name: [u8]) -> Bool {
+  name.size > 0 and every byte in name { byte >= ' ' }
 }
