@@ -145,3 +145,68 @@ test "an address or a note in an ignored column may have several lines" {
   customers = parse_customers("name,start,weeks,access,note\nAnn,2027-01-04,1,any,\"{note}\"")
   expect customers.size == 1
 }
+
+// Returns the weekdays of a cell by walking from each range's first day to its last.
+fn model_access(text: Str) -> days.Weekdays? {
+  if text.lower_ascii() == "any" { return Set.of(days.Weekday.all) }
+
+  names: [Str; 7] = ["monday", "tuesday", "wednesday", "thursday", "friday", "saturday", "sunday"]
+  var access = Set<days.Weekday>()
+  for word in text.lower_ascii().split_in(ascii_set(" \t\r\n,")) {
+    if word == "" { continue }
+    ends = word.split('-').list()
+    if ends.size > 2 { return none }
+
+    var at = try names.find_where(name => ends[0] == name or ends[0] == name[..3])
+    last = try names.find_where(name => ends.last() == name or ends.last() == name[..3])
+    loop {
+      access.add(days.Weekday.all[at])
+      if at == last { break }
+      at = (at + 1) % 7
+    }
+  }
+
+  if access.size > 0 { access } else { none }
+}
+
+// Returns a file's customers, or none if it has a mistake. It shares only libraries with the real
+// code, and doesn't look for hidden rows, since it takes two slips to hide one.
+fn model_customers(text: Str) -> List<Customer>? {
+  rows = csv.rows(text, ',') catch _ { return none }
+  names = (try rows.first()).map(name => name.trim().lower_ascii())
+  if names.any(name => name != "" and names.count(other => other == name) > 1) { return none }
+  (name_at, start_at) = (try names.find("name"), try names.find("start"))
+  (weeks_at, access_at) = (try names.find("weeks"), try names.find("access"))
+
+  var customers = List<Customer>()
+  for row in rows[1..] {
+    if row.size != names.size { return none }
+    if unicode.trim(row.join("")) == "" { continue }
+
+    name = unicode.trim(row[name_at])
+    if name == "" or name.chars.any(char => char.is_unsafe_to_print()) { return none }
+    if customers.any(other => other.name.equals_no_case_ascii(name)) { return none }
+    customers.push(Customer {
+      name,
+      start: (try time.Date.parse(unicode.trim(row[start_at]))).day_number(),
+      weeks: try Weeks.of(try unicode.trim(row[weeks_at]).to_int()),
+      access: try model_access(unicode.trim(row[access_at])),
+    })
+  }
+
+  customers
+}
+
+test "a damaged customers' file gives all its customers, or is refused for a real mistake" {
+  sample = "name,start,weeks,access,phone\n"
+    + "\"Ann, Elm Road\",2027-01-04,4,mon-wed fri,555\r\n"
+    + ",,,,\n"
+    + "Flat 1a,2027-02-28,1,any,\n"
+    + "Flat 1b,2026-12-31,12,\"Saturday-mon,thu\",556"
+  expect model_customers(sample)?.size == 3
+
+  for text in damaged_copies(sample) {
+    found = some(parse_customers(text)) catch _ { none }
+    expect (text, found) == (text, model_customers(text))
+  }
+}

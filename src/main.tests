@@ -53,6 +53,22 @@ test "a bad file is named, and no calendar is printed" with scenarios {
   })
 }
 
+test "a file that isn't UTF-8 is refused" with scenarios {
+  file = each("customers", "rain")
+  with_tool(() => {
+    contents = if file == "rain" {
+      "# Caf"
+    } else {
+      "start,weeks,access,name\n2027-01-08,1,any,Caf"
+    }
+
+    write_file(file, concat([contents, [0xe9]]))
+    outcome = run_command(weekend)
+    expect outcome.exit_code == 2 and outcome.stdout == ""
+    expect outcome.stderr.starts_with("rounds: {file}: ") and outcome.stderr.contains("UTF-8")
+  })
+}
+
 table BadCommand | arguments: Str                                     | complaint: Str {
   backwards      | "customers rain --from 2027-01-08 --to 2027-01-07" | "--to is before --from"
   no_such_date   | "customers rain --from 2027-02-30 --to 2027-03-07" | "--from"
