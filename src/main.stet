@@ -37,6 +37,25 @@ fn read_input<T: Owned>(file: cli.File, parse: fn(Str) -> T fails input.Mistake)
 }
 
 fn run(options: Options) {
+  // The calendar is for just what was read and asked for, so a file's mistake can't be passed over.
+  claim before report.print_calendar(customers, diary, period) {
+    (any input.parse_customers(_) returned parsed { identical(parsed, customers) })
+      and (any input.parse_rain(_) returned parsed { identical(parsed, diary.rain) })
+      and days.parse_weekdays(options.work_days) == diary.working
+      and period.first == options.first.day_number()
+      and period.last == options.last.day_number()
+  }
+
+  // The output is one calendar and nothing else, or nothing at all if a file is refused.
+  claim if succeeds {
+    any report.print_calendar(customers, diary, period) returned _ {
+      planned = schedule.plan(customers, diary, period)
+      io.printed() == report.Calendar { planned, customers, diary, period }.text()
+    }
+  }
+
+  claim if fails :bad_input(_) { io.printed() == "" }
+
   customers = read_input(options.customers, input.parse_customers)
   rain = read_input(options.rain, input.parse_rain)
   working = days.parse_weekdays(options.work_days) else panic("WorkDays can always be parsed")
