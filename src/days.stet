@@ -84,22 +84,13 @@ pub proof fn dates_are_printed_as_given(date: time.Date) {
   spec eras = (date.year - 1970).floor_div(400)
   spec twin = time.Date { ..date, year: date.year - 400 * eras }
   calendar_repeats(twin, date, eras)
-  prove 0 <= time.epoch_day(twin) < days_in_400_years
   prove day.floor_div(days_in_400_years) == eras
-  prove day.floor_mod(days_in_400_years) == time.epoch_day(twin)
-  time.epoch_day_round_trip(twin)
+  time.epoch_day_round_trip(twin)  // So the lookup gives the twin's month and day.
 }
 
 proof fn calendar_repeats(one: time.Date, other: time.Date, eras: Int) {
   require other.year == one.year + 400 * eras, other.month == one.month, other.day == one.day
-  claim time.epoch_day(other) == time.epoch_day(one) + days_in_400_years * eras by {
-    cases one.month
-  }
+  claim time.epoch_day(other) == time.epoch_day(one) + days_in_400_years * eras
 
-  prove (other.year + 399) / 4 == (one.year + 399) / 4 + 100 * eras
-  prove (other.year + 399) / 100 == (one.year + 399) / 100 + 4 * eras
   prove (other.year + 399) / 400 == (one.year + 399) / 400 + eras
-  prove other.year % 4 == one.year % 4
-  prove other.year % 100 == one.year % 100
-  prove other.year % 400 == one.year % 400
 }

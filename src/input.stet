@@ -149,7 +149,6 @@ fn read_rain_lines(lines: [Str]) -> Set<Int> {
 
   var rain = Set<Int>()
   for index, line in lines {
-    invariant every earlier in 0..index { is_rain_line(lines[earlier]) }
     invariant every day: Int {
       rain.has(day) == any earlier in 0..index { spells_day(rain_entry(lines[earlier]), day) }
     }

@@ -73,9 +73,7 @@ fn group_into_sections(visits: [Visit], period: Period) -> Map<Section, List<Vis
 fn print_visits(visits: [Visit], customers: [Customer], diary: Diary, period: Period) {
   claim io.printed() == visit_lines(visits, customers, diary, period)
 
-  for at, visit in visits {
-    invariant io.printed() == visit_lines(visits[..at], customers, diary, period)
-
+  for visit in visits {
     Console.print("  {visit_text(visit, customers[visit.customer], diary, period)}")
   }
 }

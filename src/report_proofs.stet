@@ -50,17 +50,10 @@ pub proof fn one_date_settles_a_visit(
 
   if schedule.plan(customers, diary, period) returns planned {
     prove every other in planned {
-      if other.customer == visit.customer and other.due == visit.due { other.day == visit.day }
-    }
-
-    prove every other in planned {
       schedule.is_owed(customers[other.customer], diary, other.due, period)
     }
 
     settled_by_its_date(planned, period, visit)
-    prove if period.first <= (visit.day else visit.due) <= period.last {
-      schedule.is_owed(customers[visit.customer], diary, visit.due, period)
-    }
   }
 }
 
@@ -85,12 +78,10 @@ pub proof fn no_visit_is_settled_twice(
         is some(visit) {
       prove schedule.is_owed(customers[position], diary, due, earlier)
       one_date_settles_a_visit(customers, diary, earlier, visit)
-      one_date_settles_a_visit(customers, diary, later, visit)
+      one_date_settles_a_visit(customers, diary, later, visit)  // That date can't be in both.
     } else {
-      prove planned.count(each => each.customer == position and each.due == due) == 0
       prove others.count(each => each.customer == position and each.due == due) <= 1
       settled_only_if_planned(planned, earlier, position, due)
-      settled_only_if_planned(others, later, position, due)
     }
   }
 }

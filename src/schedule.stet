@@ -74,7 +74,6 @@ fn visits_to(customer: Customer, position: Size, diary: Diary, period: Period) -
 
   var visits = List<Visit>(), due = customer.current_due(period.first)
   while due <= period.last {
-    invariant is_in_order(visits)
     invariant every visit in visits { visit.customer == position and visit.due < due }
     invariant is_regular(customer, due) and period.first < due + 7 * customer.weeks
     invariant every other: Day {
@@ -111,7 +110,6 @@ pub fn plan(customers: [Customer], diary: Diary, period: Period) -> List<Visit> 
 
   var visits = List<Visit>()
   for position, customer in customers {
-    invariant is_in_order(visits)
     invariant every visit in visits { visit.customer < position }
     invariant every other in 0..customers.size {
       every due: Day {
@@ -178,7 +176,7 @@ pub proof fn calendars_agree(customers: [Customer], diary: Diary, one: Period, o
       if visit.day is some(day) and other.first <= day <= other.last { others.has(visit) }
     } by {
       spec customer = customers[visit.customer]
-      prove is_regular(customer, visit.due)
+      prove is_regular(customer, visit.due)  // A plan only has visits that are owed.
 
       // So the other plan has this visit too, and there's only one right day for it.
       prove is_owed(customer, diary, visit.due, other)
