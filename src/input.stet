@@ -32,6 +32,8 @@ pub fn parse_customers(text: Str) -> List<Customer> {
 }
 
 fn read_customer_rows(text: Str) -> List<Customer> {
+  claim if succeeds { result.size == filled_rows(rows_below_header(text)) }
+
   var reader = csv.named_reader(text, ',')
   reader.rename_columns(name => name.trim().lower_ascii())
   for column in columns {
@@ -43,10 +45,11 @@ fn read_customer_rows(text: Str) -> List<Customer> {
   refuse_hidden_rows(reader.names, line: 1)
 
   var customers = List<Customer>(), lines_by_name = Map<Text, Int>()
+  spec var rows_left = rows_below_header(text)
   while reader.next() {
+    invariant rows_left == csv.table_of(reader.remaining(), ',')
     invariant reader.separator_byte() == ',' and not reader.is_exact()
-    invariant customers.size + filled_rows(csv.table_of(reader.remaining(), ','))
-      == filled_rows(rows_below_header(text))
+    invariant customers.size + filled_rows(rows_left) == filled_rows(rows_below_header(text))
     invariant every each in customers { is_one_line(each.name) }
     invariant every each in customers {
       unicode.name_key(each.name) returns _ and lines_by_name.has(unicode.name_key(each.name))
@@ -55,6 +58,13 @@ fn read_customer_rows(text: Str) -> List<Customer> {
     invariant every i in 0..customers.size {
       every j in 0..i { customers[i].name != customers[j].name }
     }
+
+    // This row was the first of those that were left. Saying so keeps the proof quick.
+    prove reader.row.all(each => each.is_blank()) == is_blank_row(rows_left[0])
+    prove filled_rows(rows_left)
+      == filled_rows(csv.table_of(reader.remaining(), ','))
+        + if is_blank_row(rows_left[0]) { 0 } else { 1 }
+    spec rows_left = csv.table_of(reader.remaining(), ',')
 
     // A spreadsheet saves an empty row as a line of commas.
     if reader.row.all(each => each.is_blank()) { continue }
