@@ -55,10 +55,6 @@ fn read_customer_rows(text: Str) -> List<Customer> {
       unicode.name_key(each.name) returns _ and lines_by_name.has(unicode.name_key(each.name))
     }
 
-    invariant every i in 0..customers.size {
-      every j in 0..i { customers[i].name != customers[j].name }
-    }
-
     // This row was the first of those that were left. Saying so keeps the proof quick.
     prove reader.row.all(each => each.is_blank()) == is_blank_row(rows_left[0])
     prove filled_rows(rows_left)

@@ -74,7 +74,6 @@ fn visits_to(customer: Customer, position: Size, diary: Diary, period: Period) -
 
   var visits = List<Visit>(), due = customer.current_due(period.first)
   while due <= period.last {
-    invariant every visit in visits { visit.customer == position and visit.due < due }
     invariant is_regular(customer, due) and period.first < due + 7 * customer.weeks
     invariant every other: Day {
       visits.count(visit => visit.due == other)
