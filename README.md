@@ -38,7 +38,8 @@ missed visit counts as owed until the next is due, and an earlier one is listed 
 was due before this period".
 
 The exit code is 0 if the calendar was printed, even with missed visits, 2 for a mistake in the
-command or a file, and 3 if the output couldn't be written.
+command or a file, and 3 if the calendar couldn't be written. A reader that stops early, such as
+`head`, ends the command quietly with 141.
 
 ## The files
 
@@ -58,7 +59,10 @@ that isn't listed counts as dry, so keep old dates in the file: they decide what
 
 ## What's proved, and what's tested
 
-These are proved of the list of visits that's planned for a period, in src/schedule.stet:
+The proofs cover every run that finishes. They don't rule out running out of memory, and overflow
+and indexes that aren't proved safe are checked at run time.
+
+**The plan** (src/schedule.stet). These are proved of the list of visits for a period:
 
 - Each visit that's owed in the period is in it exactly once, and there are no others.
 - Each is on the earliest day that suits, from its regular date on, and is missed only if there's
@@ -67,7 +71,39 @@ These are proved of the list of visits that's planned for a period, in src/sched
 - A regular date that suits always has its visit, whatever the weather did on other days.
 - A day's visits are the same in every period that includes it.
 
-Reading the files and options, working out a date's weekday, and turning that list into the printed
-calendar are only tested. The tests use examples, compare the whole output with a separate
-day-by-day model on generated inputs, and run the built program on 20,000 customers and on the whole
-of the years 0 to 9999. Overflow and indexes that aren't proved safe are checked at run time.
+**The printed calendar** (src/report.stet, src/report_proofs.stet, src/main.stet). These are proved:
+
+- The output is exactly the text that src/report_rules.stet describes, for the customers, rain,
+  working days and period that were read. Nothing is printed if a file is refused.
+- Each visit that's owed has exactly one line, under the right day or heading, and there are no
+  others. One that's moved or missed shows its original date and the reason.
+- Under each heading, the customers are in the order in which they were read.
+- Given the same files and working days, two calendars that don't overlap never both have a visit on
+  a round or under the plain heading "Missed". The one that covers the day when it's made does have
+  it, or for a missed visit, the one that covers its regular date.
+
+The wording of the three headings after the days, and the exit codes, are only tested. That includes
+noticing that printed text couldn't be written.
+
+**Dates** (src/days.stet). It's proved that each date in the years 0 to 9999 has the weekday that
+the standard library gives it and is printed as YYYY-MM-DD, and that weekdays go on repeating after
+that. The spelling of the weekdays, and printing a later date, are only tested.
+
+**The files** (src/input.stet). These are proved:
+
+- The rain file is accepted just if each line is a date or is blank, apart from its comment.
+  Otherwise the first bad line is reported. The dates that are listed are wet, and no others are.
+- If the customers' file is accepted, there are as many customers as CSV rows that aren't blank,
+  below the header. No two names are identical, and none is empty or has a line break.
+- A row that's accepted gives the name, start and weeks in its cells, and the access days that its
+  cell is read as.
+
+The rest is only tested: opening the files, splitting the rain file into lines, finding the columns,
+keeping the customers in the file's order, reading lists of weekdays and the options, and accepting
+a good customers' file. So is refusing names that differ only in case, and stray quotes that make
+one CSV row out of two customers. NOTES.md says which of those quotes are noticed.
+
+**The tests** use examples, compare the whole output with a separate day-by-day model on generated
+inputs, and set two printed calendars side by side. They damage a sample of each file at every
+position, and compare what's read with a separate model. Scripts run the built program on 20,000
+customers, on the whole of the years 0 to 9999, and with an output that can't be written.
