@@ -16,12 +16,7 @@ pub fn parse_customers(text: Str) -> List<Customer> {
   claim if succeeds { result.size == filled_rows(rows_below_header(text)) }
 
   // Nobody is entered twice, and each name takes up exactly one line of a calendar.
-  claim if succeeds {
-    every i in 0..result.size {
-      every j in 0..i { result[i].name != result[j].name }
-    }
-  }
-
+  claim if succeeds { have_distinct_names(result) }
   claim if succeeds {
     every customer in result { is_one_line(customer.name) }
   }
@@ -33,6 +28,10 @@ pub fn parse_customers(text: Str) -> List<Customer> {
 
 fn read_customer_rows(text: Str) -> List<Customer> {
   claim if succeeds { result.size == filled_rows(rows_below_header(text)) }
+  claim if succeeds { have_distinct_names(result) }
+  claim if succeeds {
+    every customer in result { is_one_line(customer.name) }
+  }
 
   var reader = csv.named_reader(text, ',')
   reader.rename_columns(name => name.trim().lower_ascii())
@@ -54,6 +53,9 @@ fn read_customer_rows(text: Str) -> List<Customer> {
     invariant every each in customers {
       unicode.name_key(each.name) returns _ and lines_by_name.has(unicode.name_key(each.name))
     }
+
+    // A repeated name would have had a key that was already in lines_by_name.
+    invariant have_distinct_names(customers)
 
     // This row was the first of those that were left. Saying so keeps the proof quick.
     prove reader.row.all(each => each.is_blank()) == is_blank_row(rows_left[0])
@@ -203,4 +205,10 @@ spec fn is_blank_row(row: [List<u8>]) -> Bool {
 
 spec fn is_one_line(name: [u8]) -> Bool {
   name.size > 0 and every byte in name { byte >= ' ' }
+}
+
+spec fn have_distinct_names(customers: [Customer]) -> Bool {
+  every i in 0..customers.size {
+    every j in 0..i { customers[i].name != customers[j].name }
+  }
 }
