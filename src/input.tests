@@ -30,6 +30,10 @@ test "a bad header is refused" {
   expect customer_mistake("name,Name,start,weeks,access\n").starts_with("1: ")
 }
 
+test "a bad header below blank lines is reported on its own line" {
+  expect customer_mistake("\n\nname,start,weeks\n") == `3: the header has no column called "access"`
+}
+
 test "a bad row is refused, with its line" {
   expect customer_mistake(header + "\n ,2027-01-04,1,any") == "3: the name is blank"
   expect customer_mistake(header + "\"A\nB\",2027-01-04,1,any")
