@@ -201,16 +201,30 @@ fn model_customers(text: Str) -> List<Customer>? {
   customers
 }
 
+const sample = "name,start,weeks,access,phone\n"
+  + "\"Ann, Elm Road\",2027-01-04,4,mon-wed fri,555\r\n"
+  + ",,,,\n"
+  + "Flat 1a,2027-02-28,1,any,\n"
+  + "Flat 1b,2026-12-31,12,\"Saturday-mon,thu\",556"
+
 test "a damaged customers' file gives all its customers, or is refused for a real mistake" {
-  sample = "name,start,weeks,access,phone\n"
-    + "\"Ann, Elm Road\",2027-01-04,4,mon-wed fri,555\r\n"
-    + ",,,,\n"
-    + "Flat 1a,2027-02-28,1,any,\n"
-    + "Flat 1b,2026-12-31,12,\"Saturday-mon,thu\",556"
   expect model_customers(sample)?.size == 3
 
   for text in damaged_copies(sample) {
     found = some(parse_customers(text)) catch _ { none }
     expect (text, found) == (text, model_customers(text))
+  }
+}
+
+fn line_of_mistake(text: Str) -> Int? {
+  _ = parse_customers(text) catch e { return e.line }
+  none
+}
+
+test "blank lines above a customers' file move any mistake down with it" {
+  // An empty file has no line for its mistake to be on.
+  for text in damaged_copies(sample).filter(each => each != "") {
+    expect (text, line_of_mistake("\n\r\n{text}"))
+      == (text, line_of_mistake(text).map(line => line + 2))
   }
 }
