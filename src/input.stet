@@ -37,11 +37,11 @@ fn read_customer_rows(text: Str) -> List<Customer> {
   reader.rename_columns(name => name.trim().lower_ascii())
   for column in columns {
     if not reader.names.has(column) {
-      fail Mistake { line: 1, message: "the header has no column called \"{column}\"" }
+      fail Mistake { line: reader.line, message: "the header has no column called \"{column}\"" }
     }
   }
 
-  refuse_hidden_rows(reader.names, line: 1)
+  refuse_hidden_rows(reader.names, reader.line)
 
   var customers = List<Customer>(), lines_by_name = Map<Text, Int>()
   spec var rows_left = rows_below_header(text)
