@@ -23,6 +23,11 @@ test "a file from a spreadsheet is read" {
   ]
 }
 
+test "two ignored columns may have the same heading" {
+  expect parse_customers("name,start,weeks,access,Phone,phone\nAnn,1970-01-02,1,any,555,556")
+    == parse_customers(header + "Ann,1970-01-02,1,any")
+}
+
 test "a bad header is refused" {
   expect customer_mistake("") == `1: the header has no column called "name"`
   expect customer_mistake("name,start,weeks,acess\n")
