@@ -28,6 +28,39 @@ test "two ignored columns may have the same heading" {
     == parse_customers(header + "Ann,1970-01-02,1,any")
 }
 
+data Column { heading: Text, cell: Text }
+
+// Returns a file that has one customer.
+fn file_of(file: [Column]) -> Text {
+  var writer = csv.Writer.for_programs(',')
+  writer.write_row(file.map(column => column.heading))
+  writer.write_row(file.map(column => column.cell))
+  writer.take_text()
+}
+
+const anns_columns: List<Column> = [
+  Column { heading: "name", cell: "Ann" },
+  Column { heading: "start", cell: "1970-01-02" },
+  Column { heading: "weeks", cell: "4" },
+  Column { heading: "access", cell: "mon" },
+]
+
+// These are few, so that they're often repeated.
+const other_texts: [Str; 8] = ["", " ", "phone", " Phone", "names", "2027-01-04", "a, b", "\""]
+
+data OtherColumn { position: u8, heading: u8, cell: u8 }
+
+test "other columns make no difference, wherever they are" (others: List<OtherColumn>) {
+  var file = anns_columns
+  for other in others {
+    column = Column { heading: other_texts[other.heading % 8], cell: other_texts[other.cell % 8] }
+    file.insert(Int(other.position) % (file.size + 1), column)
+  }
+
+  expect parse_customers(file_of(file))
+    == [Customer { name: "Ann", start: 1, weeks: 4, access: Set.of([:monday]) }]
+}
+
 test "a bad header is refused" {
   expect customer_mistake("") == `1: the header has no column called "name"`
   expect customer_mistake("name,start,weeks,acess\n")
