@@ -8,7 +8,8 @@ import ./schedule { Customer, Weeks }
 
 pub data Mistake { line: Int, message: Text }
 
-const columns: [Str; 4] = ["name", "start", "weeks", "access"]
+// The position in each row of the cells that are read.
+data Columns { name: Size, start: Size, weeks: Size, access: Size }
 
 // Reads CSV with a header row. Other columns, such as a phone number, are ignored.
 pub fn parse_customers(text: Str) -> List<Customer> {
@@ -33,15 +34,11 @@ fn read_customer_rows(text: Str) -> List<Customer> {
     every customer in result { is_one_line(customer.name) }
   }
 
-  var reader = csv.named_reader(text, ',')
-  reader.rename_columns(name => name.trim().lower_ascii())
-  for column in columns {
-    if not reader.names.has(column) {
-      fail Mistake { line: reader.line, message: "the header has no column called \"{column}\"" }
-    }
-  }
-
-  refuse_hidden_rows(reader.names, reader.line)
+  // A named_reader won't do, since it refuses a repeated heading even if that column is ignored.
+  var reader = csv.reader(text, ',')
+  header = if reader.next() { reader.row } else { List<Text>() }
+  columns = find_columns(header, reader.line)
+  refuse_hidden_rows(header, reader.line)
 
   var customers = List<Customer>(), lines_by_name = Map<Text, Int>()
   spec var rows_left = rows_below_header(text)
@@ -64,12 +61,17 @@ fn read_customer_rows(text: Str) -> List<Customer> {
         + if is_blank_row(rows_left[0]) { 0 } else { 1 }
     spec rows_left = csv.table_of(reader.remaining(), ',')
 
+    if reader.row.size != header.size {
+      message = "a row has a different number of cells than the header"
+      fail Mistake { line: reader.line, message }
+    }
+
     // A spreadsheet saves an empty row as a line of commas.
     if reader.row.all(each => each.is_blank()) { continue }
     refuse_hidden_rows(reader.row, reader.line)
 
     // A row that was entered twice would put each of its visits on the round twice.
-    customer = parse_customer(reader)
+    customer = parse_customer(reader.row, columns, reader.line)
     key = unicode.name_key(customer.name)
     if lines_by_name.get(key) is some(earlier) {
       message = "\"{customer.name}\" is already on line {earlier}"
@@ -81,6 +83,25 @@ fn read_customer_rows(text: Str) -> List<Customer> {
   }
 
   customers
+}
+
+fn find_columns(header: [Text], line: Int) -> Columns {
+  headings = header.map(each => each.trim().lower_ascii())
+  Columns {
+    name: find_column(headings, "name", line),
+    start: find_column(headings, "start", line),
+    weeks: find_column(headings, "weeks", line),
+    access: find_column(headings, "access", line),
+  }
+}
+
+fn find_column(headings: [Text], name: Str, line: Int) -> Size {
+  if headings.count(heading => heading == name) > 1 {
+    fail Mistake { line, message: "two columns are called \"{name}\"" }
+  }
+
+  headings.find_where(heading => heading == name)
+    else fail Mistake { line, message: "the header has no column called \"{name}\"" }
 }
 
 // Two stray quotes in one column, such as ditto marks, are valid CSV for a single cell that takes
@@ -98,37 +119,31 @@ fn refuse_hidden_rows(row: [Text], line: Int) {
   }
 }
 
-// Reads the reader's current row.
-fn parse_customer(reader: csv.Reader) -> Customer {
+fn parse_customer(row: [Text], columns: Columns, line: Int) -> Customer {
   // A cell that can't be read is never replaced by a guess.
   claim if succeeds {
-    result.name == cell(reader, "name")
-      and spells_day(cell(reader, "start"), result.start)
-      and cell(reader, "weeks").to_int() == result.weeks
-      and days.parse_weekdays(cell(reader, "access")) == result.access
+    result.name == unicode.trim(row[columns.name])
+      and spells_day(unicode.trim(row[columns.start]), result.start)
+      and unicode.trim(row[columns.weeks]).to_int() == result.weeks
+      and days.parse_weekdays(unicode.trim(row[columns.access])) == result.access
   }
 
   claim if succeeds { is_one_line(result.name) }
 
-  line = reader.line
-  name = cell(reader, "name")
+  name = unicode.trim(row[columns.name])
   if name.is_empty() { fail Mistake { line, message: "the name is blank" } }
   if printf.replace_control_chars(name) != name {
     fail Mistake { line, message: "the name has a line break or another control character" }
   }
 
-  start = parse_date(cell(reader, "start"), line)
-  weeks_text = cell(reader, "weeks")
+  start = parse_date(unicode.trim(row[columns.start]), line)
+  weeks_text = unicode.trim(row[columns.weeks])
   weeks = parse_weeks(weeks_text)
     else fail unexpected(weeks_text, "a number of weeks from 1 to {schedule.max_weeks}", line)
-  access_text = cell(reader, "access")
+  access_text = unicode.trim(row[columns.access])
   access = days.parse_weekdays(access_text)
     else fail unexpected(access_text, "access days such as \"mon-wed fri\" or \"any\"", line)
   Customer { name, start, weeks, access }
-}
-
-fn cell(reader: csv.Reader, column: Str) -> Text {
-  unicode.trim(reader.get(column) else panic("the header was checked for this column"))
 }
 
 fn parse_weeks(text: Str) -> Weeks? { Weeks.of(try text.to_int()) }

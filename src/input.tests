@@ -65,7 +65,7 @@ test "a bad header is refused" {
   expect customer_mistake("") == `1: the header has no column called "name"`
   expect customer_mistake("name,start,weeks,acess\n")
     == `1: the header has no column called "access"`
-  expect customer_mistake("name,Name,start,weeks,access\n").starts_with("1: ")
+  expect customer_mistake("name,Name,start,weeks,access\n") == `1: two columns are called "name"`
 }
 
 test "a bad header below blank lines is reported on its own line" {
@@ -216,7 +216,8 @@ fn model_access(text: Str) -> days.Weekdays? {
 fn model_customers(text: Str) -> List<Customer>? {
   rows = csv.rows(text, ',') catch _ { return none }
   names = (try rows.first()).map(name => name.trim().lower_ascii())
-  if names.any(name => name != "" and names.count(other => other == name) > 1) { return none }
+  needed: [Str; 4] = ["name", "start", "weeks", "access"]
+  if needed.any(name => names.count(other => other == name) > 1) { return none }
   (name_at, start_at) = (try names.find("name"), try names.find("start"))
   (weeks_at, access_at) = (try names.find("weeks"), try names.find("access"))
 
