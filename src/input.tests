@@ -182,6 +182,22 @@ test "two stray quotes in an ignored column don't hide a customer" {
   ) == "2: {message}"
 }
 
+test "two stray quotes are refused, whatever is between them" {
+  rows = each(
+    "Ann,2027-01-04,1,any,\",555\nBo,5/1/2027,1,any,\",556",  // Bo's date is mistyped.
+    "Ann,2027-01-04,1,any,\",555\nBo,,1,any,\",556",
+    "Ann,2027-01-04,1,any,\"\nBo,2027-01-05,1,any,\",556",  // Ann has no cell for a phone.
+    "Ann,2027-01-04,1,any,\",555\rBo,2027-01-05,1,any,\",556",
+  )
+  expect line_of_mistake("name,start,weeks,access,pays,phone\n{rows}") == 2
+}
+
+test "two stray quotes don't give one customer another's dates" {
+  expect line_of_mistake(
+    "name,town,start,weeks,access\nAnn,\",4/1/27,4,mon\nBo,\",2027-01-05,1,any"
+  ) == 2
+}
+
 test "an address or a note in an ignored column may have several lines" {
   note = each("Flat 1, 3 Elm Road,\nOld Town, Leeds, UK", "Last paid\n2026-12-07, in cash")
   customers = parse_customers("name,start,weeks,access,note\nAnn,2027-01-04,1,any,\"{note}\"")
