@@ -16,6 +16,11 @@ pub fn parse_customers(text: Str) -> List<Customer> {
   // No row is dropped: unless the file is refused, each one that isn't blank gives a customer.
   claim if succeeds { result.size == filled_rows(rows_below_header(text)) }
 
+  // No row takes in the next line, so a customer can't be lost inside someone else's cell.
+  claim if succeeds {
+    every row in all_rows(text) { is_on_one_line(row) }
+  }
+
   // Nobody is entered twice, and each name takes up exactly one line of a calendar.
   claim if succeeds { have_distinct_names(result) }
   claim if succeeds {
@@ -29,6 +34,10 @@ pub fn parse_customers(text: Str) -> List<Customer> {
 
 fn read_customer_rows(text: Str) -> List<Customer> {
   claim if succeeds { result.size == filled_rows(rows_below_header(text)) }
+  claim if succeeds {
+    every row in all_rows(text) { is_on_one_line(row) }
+  }
+
   claim if succeeds { have_distinct_names(result) }
   claim if succeeds {
     every customer in result { is_one_line(customer.name) }
@@ -205,6 +214,10 @@ spec fn is_rain_line(line: Str) -> Bool {
   rain_entry(line) == "" or time.parsed_date(rain_entry(line)) is not none
 }
 
+spec fn all_rows(text: Str) -> List<List<List<u8>>> {
+  csv.table_of(csv.without_bom(text, true), ',')
+}
+
 spec fn rows_below_header(text: Str) -> List<List<List<u8>>> {
   csv.table_of(csv.after_records(csv.without_bom(text, true), ',', exact: false, n: 1), ',')
 }
@@ -216,6 +229,10 @@ spec fn is_blank_row(row: [List<u8>]) -> Bool {
   every text in row {
     every char in utf8_chars(text) { is_blank_char(char) }
   }
+}
+
+spec fn is_on_one_line(row: [List<u8>]) -> Bool {
+  every text in row { not text.has('\n') and not text.has('\r') }
 }
 
 spec fn is_one_line(name: [u8]) -> Bool {

@@ -283,3 +283,20 @@ test "blank lines above a customers' file move any mistake down with it" {
       == (text, line_of_mistake(text).map(line => line + 2))
   }
 }
+
+// How one line of a file departs from "C1,town,2027-01-04,1,any,pays,phone".
+data Slips { ditto_at: u8?, mistyped_at: u8?, left_out_at: u8? }
+
+fn line_with(slips: Slips, id: Int) -> Text {
+  var cells: List<Text> = ["C{id}", "Leeds", "2027-01-04", "1", "any", "cash", "555"]
+  if slips.mistyped_at is some(at) { cells[Int(at) % 7] += "?" }
+  if slips.ditto_at is some(at) { cells[Int(at) % 7] = "\"" }
+  if slips.left_out_at is some(at) { _ = cells.remove(Int(at) % 7) }
+  cells.join(",")
+}
+
+test "each line gives a customer, unless the file is refused" (one: Slips, other: Slips) {
+  text = "name,town,start,weeks,access,pays,phone\n{line_with(one, 1)}\n{line_with(other, 2)}"
+  customers = parse_customers(text) catch _ { return }
+  expect (text, customers.size) == (text, 2)
+}
