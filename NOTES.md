@@ -3,7 +3,7 @@
 ## Open questions
 - **What if a regular date is dry, but isn't a working day or an access day?** SPEC.md only speaks of moving for rain. Here the visit moves by the same rule, and the list says why. The customer isn't refused, so that trying a shorter working week still gives a calendar. A customer with no access on any working day has every visit reported as missed.
 - **Which period reports a visit that crosses its edge?** A calendar mentions each visit that's still owed on one of its days, even if it was due earlier. Otherwise a visit that was moved into next week, and rained off again, would drop out of next week's calendar without a word. So two calendars in a row can both mention a visit, but with the same files and working days only one has it on a day's round, or under the plain heading "Missed". That's the calendar that covers the day it's made, which may be a later one still, or its regular date if it's missed.
-- **When is a quoted cell of several lines a mistake?** Two stray quotes in an ignored column, such as ditto marks, make one cell of the rows between them, and a customer would vanish. But an address may really have several lines. So such a cell is refused only if it has at least as many commas as a row, and a date on its own between its commas or line breaks. A real note that looks like that has to be reworded, and a hidden row whose date is also mistyped isn't noticed. Refusing every cell of several lines would close that gap.
+- **Do you need cells of several lines, such as addresses?** They're refused, even in an ignored column, so put such a cell on one line or leave its column out. Two stray quotes, such as ditto marks, make one cell of the rows between them, and a customer would vanish. No test of a cell's text tells the two apart every time, so allowing them means taking that risk.
 
 ## Rules that must always hold
 1. No visit vanishes: each is on a day's round, or I'm told that it's moved past the period or missed.

@@ -46,6 +46,7 @@ command or a file, and 3 if the calendar couldn't be written. A reader that stop
 Both are UTF-8 text, and dates are written as YYYY-MM-DD.
 
 **Customers** is CSV with a header row. It needs these columns, in any order, and others are ignored.
+Each customer is on one line, so no cell may have a line break, even inside quotes.
 
 | Column | Holds |
 |-|-|
@@ -94,14 +95,13 @@ that. The spelling of the weekdays, and printing a later date, are only tested.
 - The rain file is accepted just if each line is a date or is blank, apart from its comment.
   Otherwise the first bad line is reported. The dates that are listed are wet, and no others are.
 - If the customers' file is accepted, there are as many customers as CSV rows that aren't blank,
-  below the header. No two names are identical, and none is empty or has a line break.
+  below the header, and no row runs over two lines. No two names are identical, and none is empty.
 - A row that's accepted gives the name, start and weeks in its cells, and the access days that its
   cell is read as.
 
 The rest is only tested: opening the files, splitting the rain file into lines, finding the columns,
 keeping the customers in the file's order, reading lists of weekdays and the options, and accepting
-a good customers' file. So is refusing names that differ only in case, and stray quotes that make
-one CSV row out of two customers. NOTES.md says which of those quotes are noticed.
+a good customers' file. So is refusing names that differ only in case.
 
 **The tests** use examples, compare the whole output with a separate day-by-day model on generated
 inputs, and set two printed calendars side by side. They damage a sample of each file at every

@@ -46,13 +46,17 @@ fn read_customer_rows(text: Str) -> List<Customer> {
   // A named_reader won't do, since it refuses a repeated heading even if that column is ignored.
   var reader = csv.reader(text, ',')
   header = if reader.next() { reader.row } else { List<Text>() }
+  refuse_line_breaks(header, reader.line)
   columns = find_columns(header, reader.line)
-  refuse_hidden_rows(header, reader.line)
 
   var customers = List<Customer>(), lines_by_name = Map<Text, Int>()
   spec var rows_left = rows_below_header(text)
   while reader.next() {
     invariant rows_left == csv.table_of(reader.remaining(), ',')
+    invariant if every row in rows_left { is_on_one_line(row) } {
+      every row in all_rows(text) { is_on_one_line(row) }
+    }
+
     invariant reader.separator_byte() == ',' and not reader.is_exact()
     invariant customers.size + filled_rows(rows_left) == filled_rows(rows_below_header(text))
     invariant every each in customers { is_one_line(each.name) }
@@ -70,6 +74,7 @@ fn read_customer_rows(text: Str) -> List<Customer> {
         + if is_blank_row(rows_left[0]) { 0 } else { 1 }
     spec rows_left = csv.table_of(reader.remaining(), ',')
 
+    refuse_line_breaks(reader.row, reader.line)
     if reader.row.size != header.size {
       message = "a row has a different number of cells than the header"
       fail Mistake { line: reader.line, message }
@@ -77,7 +82,6 @@ fn read_customer_rows(text: Str) -> List<Customer> {
 
     // A spreadsheet saves an empty row as a line of commas.
     if reader.row.all(each => each.is_blank()) { continue }
-    refuse_hidden_rows(reader.row, reader.line)
 
     // A row that was entered twice would put each of its visits on the round twice.
     customer = parse_customer(reader.row, columns, reader.line)
@@ -113,18 +117,12 @@ fn find_column(headings: [Text], name: Str, line: Int) -> Size {
     else fail Mistake { line, message: "the header has no column called \"{name}\"" }
 }
 
-// Two stray quotes in one column, such as ditto marks, are valid CSV for a single cell that takes
-// in everything between them. Such a cell has a line break, a row's worth of commas and a start
-// date.
-fn refuse_hidden_rows(row: [Text], line: Int) {
-  for text in row {
-    if not text.has('\n') or text.count(",") < row.size - 1 { continue }
-    if text.replace("\n", ",")
-        .split(',')
-        .any(part => time.Date.parse(unicode.trim(part)) is not none) {
-      message = "a quote here isn't closed until a later line, which hides a customer"
-      fail Mistake { line, message }
-    }
+// Two stray quotes, such as ditto marks, are valid CSV for a single cell that takes in every
+// customer between them. Nothing in its text tells that for sure from an address of several lines.
+fn refuse_line_breaks(row: [Text], line: Int) {
+  if row.any(text => text.has('\n') or text.has('\r')) {
+    message = "a quote isn't closed on this line, and a cell can't have several lines"
+    fail Mistake { line, message }
   }
 }
 
@@ -142,7 +140,7 @@ fn parse_customer(row: [Text], columns: Columns, line: Int) -> Customer {
   name = unicode.trim(row[columns.name])
   if name.is_empty() { fail Mistake { line, message: "the name is blank" } }
   if printf.replace_control_chars(name) != name {
-    fail Mistake { line, message: "the name has a line break or another control character" }
+    fail Mistake { line, message: "the name has a tab or another control character" }
   }
 
   start = parse_date(unicode.trim(row[columns.start]), line)

@@ -1,4 +1,5 @@
 const header = "name,start,weeks,access\n"
+const several_lines = "a quote isn't closed on this line, and a cell can't have several lines"
 
 // Returns the mistake in a file of customers, as "line: message".
 fn customer_mistake(text: Str) -> Text {
@@ -74,8 +75,9 @@ test "a bad header below blank lines is reported on its own line" {
 
 test "a bad row is refused, with its line" {
   expect customer_mistake(header + "\n ,2027-01-04,1,any") == "3: the name is blank"
-  expect customer_mistake(header + "\"A\nB\",2027-01-04,1,any")
-    == "2: the name has a line break or another control character"
+  expect customer_mistake(header + "\"A\nB\",2027-01-04,1,any") == "2: {several_lines}"
+  expect customer_mistake(header + "A\tB,2027-01-04,1,any")
+    == "2: the name has a tab or another control character"
   expect customer_mistake(header + "Ann,2027-02-29,1,any")
     == `2: expected a date such as 2027-01-04, but found "2027-02-29"`
   expect customer_mistake(header + "Ann,2027-01-04,1,")
@@ -170,16 +172,17 @@ test "a damaged rain file gives all its dates, or is refused at its first bad li
 }
 
 test "two stray quotes in an ignored column don't hide a customer" {
-  message = "a quote here isn't closed until a later line, which hides a customer"
   (ann, bo) = ("Ann,2027-01-04,1,any", "Bo, 2027-01-05 ,1,any")
   end = each("\n", "\r\n")
-  expect customer_mistake("name,start,weeks,access,pays{end}{ann},\"{end}{bo},\"") == "2: {message}"
-  expect customer_mistake("town,name,start,weeks,access{end}\",{ann}{end}\",{bo}") == "2: {message}"
+  expect customer_mistake("name,start,weeks,access,pays{end}{ann},\"{end}{bo},\"")
+    == "2: {several_lines}"
+  expect customer_mistake("town,name,start,weeks,access{end}\",{ann}{end}\",{bo}")
+    == "2: {several_lines}"
   expect customer_mistake("name,start,weeks,access,\"gap{end}{ann},30\"{end}{bo},")
-    == "1: {message}"
+    == "1: {several_lines}"
   expect customer_mistake(
     "start,gap,name,weeks,access{end}2027-01-04,\"tight,Ann,1,any{end}2027-01-05,30\",Bo,1,any"
-  ) == "2: {message}"
+  ) == "2: {several_lines}"
 }
 
 test "two stray quotes are refused, whatever is between them" {
@@ -198,10 +201,10 @@ test "two stray quotes don't give one customer another's dates" {
   ) == 2
 }
 
-test "an address or a note in an ignored column may have several lines" {
+test "an address or a note of several lines is refused, even in an ignored column" {
   note = each("Flat 1, 3 Elm Road,\nOld Town, Leeds, UK", "Last paid\n2026-12-07, in cash")
-  customers = parse_customers("name,start,weeks,access,note\nAnn,2027-01-04,1,any,\"{note}\"")
-  expect customers.size == 1
+  expect customer_mistake("name,start,weeks,access,note\nAnn,2027-01-04,1,any,\"{note}\"")
+    == "2: {several_lines}"
 }
 
 // Returns the weekdays of a cell by walking from each range's first day to its last.
@@ -228,9 +231,10 @@ fn model_access(text: Str) -> days.Weekdays? {
 }
 
 // Returns a file's customers, or none if it has a mistake. It shares only libraries with the real
-// code, and doesn't look for hidden rows, since it takes two slips to hide one.
+// code.
 fn model_customers(text: Str) -> List<Customer>? {
   rows = csv.rows(text, ',') catch _ { return none }
+  if rows.any(row => row.join("").chars.any(char => char is '\r' | '\n')) { return none }
   names = (try rows.first()).map(name => name.trim().lower_ascii())
   needed: [Str; 4] = ["name", "start", "weeks", "access"]
   if needed.any(name => names.count(other => other == name) > 1) { return none }
