@@ -111,6 +111,10 @@ test "rain dates may be unsorted, repeated and commented" {
     == Set.of([1, 8])
 }
 
+test "a line break that was pasted from a word processor ends a comment" {
+  expect parse_rain("# A wet week\u{2028}1970-01-02") == Set.of([1])
+}
+
 test "a bad rain date is refused, with its line" {
   date = each("2027-13-01", "4/1/2027", "2027-01-04 2027-01-05")
   expect parse_rain("2027-01-04\r\n\r\n{date}\r\n") fails Mistake { line: 3, .. }
