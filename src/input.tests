@@ -115,6 +115,23 @@ test "a line break that was pasted from a word processor ends a comment" {
   expect parse_rain("# A wet week\u{2028}1970-01-02") == Set.of([1])
 }
 
+// Unicode's line breaks are the whitespace that isn't a tab or some kind of space.
+fn is_line_break(char: Char) -> Bool {
+  char.is_space() and char.is_unsafe_to_print() and char != '\t'
+}
+
+test "every line break, and no other whitespace, ends a line in both files" {
+  for code in 0..=0x10_ffff {
+    char = Char.of(u32(code)) else continue
+    if not char.is_space() { continue }
+
+    rain = parse_rain("1970-01-01 # hail{char}1970-01-02")
+    mistake = customer_mistake("name,start,weeks,access,note\nAnn,2027-01-04,1,any,\"a{char}b\"")
+    expected = if is_line_break(char) { (2, "2: {several_lines}") } else { (1, "no mistake") }
+    expect (code, (rain.size, mistake)) == (code, expected)
+  }
+}
+
 test "a bad rain date is refused, with its line" {
   date = each("2027-13-01", "4/1/2027", "2027-01-04 2027-01-05")
   expect parse_rain("2027-01-04\r\n\r\n{date}\r\n") fails Mistake { line: 3, .. }
