@@ -21,3 +21,4 @@
 - A cycle is at most 521,775 weeks, which is the length of the calendar.
 - Only the first mistake in the files is reported, and then no calendar is printed.
 - If several things are in the way on a regular date, the reason shown is a day off first, then no access, then rain.
+- Any of Unicode's line breaks ends a line of the rain file, and none may be in a customer's cell. The customers' rows have to end in LF or CR LF.

@@ -8,6 +8,18 @@ import ./schedule { Customer, Weeks }
 
 pub data Mistake { line: Int, message: Text }
 
+// Unicode's line breaks, which an editor may show as the end of a line. CR LF counts as one.
+const line_breaks: [Str; 8] = [
+  "\r\n",
+  "\n",
+  "\r",
+  "\u{b}",
+  "\u{c}",
+  "\u{85}",
+  "\u{2028}",
+  "\u{2029}",
+]
+
 // The position in each row of the cells that are read.
 data Columns { name: Size, start: Size, weeks: Size, access: Size }
 
@@ -72,9 +84,10 @@ fn read_customer_rows(text: Str) -> List<Customer> {
     prove filled_rows(rows_left)
       == filled_rows(csv.table_of(reader.remaining(), ','))
         + if is_blank_row(rows_left[0]) { 0 } else { 1 }
+    refuse_line_breaks(reader.row, reader.line)
+    prove is_on_one_line(rows_left[0])
     spec rows_left = csv.table_of(reader.remaining(), ',')
 
-    refuse_line_breaks(reader.row, reader.line)
     if reader.row.size != header.size {
       message = "a row has a different number of cells than the header"
       fail Mistake { line: reader.line, message }
@@ -120,8 +133,12 @@ fn find_column(headings: [Text], name: Str, line: Int) -> Size {
 // Two stray quotes, such as ditto marks, are valid CSV for a single cell that takes in every
 // customer between them. Nothing in its text tells that for sure from an address of several lines.
 fn refuse_line_breaks(row: [Text], line: Int) {
-  if row.any(text => text.has('\n') or text.has('\r')) {
-    message = "a quote isn't closed on this line, and a cell can't have several lines"
+  claim if succeeds {
+    every text in row { not text.has('\n') and not text.has('\r') }
+  }
+
+  if row.any(text => line_breaks.any(line_break => text.contains(line_break))) {
+    message = "a cell has a line break, or a quote isn't closed on this line"
     fail Mistake { line, message }
   }
 }
@@ -157,8 +174,10 @@ fn parse_weeks(text: Str) -> Weeks? { Weeks.of(try text.to_int()) }
 
 // Reads one date on each line, in any order. A # starts a comment.
 pub fn parse_rain(text: Str) -> Set<Int> {
-  // A lone CR ends a line too, or a comment could hide the dates after it.
-  read_rain_lines(text.trim_prefix("\u{feff}").replace("\r\n", "\n").replace("\r", "\n").lines())
+  // Every kind of break has to end a line, or a comment could hide the dates after it.
+  var plain: Text = text.trim_prefix("\u{feff}")
+  for line_break in line_breaks { plain = plain.replace(line_break, "\n") }
+  read_rain_lines(plain.lines())
 }
 
 fn read_rain_lines(lines: [Str]) -> Set<Int> {

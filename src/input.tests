@@ -1,5 +1,5 @@
 const header = "name,start,weeks,access\n"
-const several_lines = "a quote isn't closed on this line, and a cell can't have several lines"
+const several_lines = "a cell has a line break, or a quote isn't closed on this line"
 
 // Returns the mistake in a file of customers, as "line: message".
 fn customer_mistake(text: Str) -> Text {
