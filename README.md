@@ -96,12 +96,13 @@ that. The spelling of the weekdays, and printing a later date, are only tested.
   Otherwise the first bad line is reported. The dates that are listed are wet, and no others are.
 - If the customers' file is accepted, there are as many customers as CSV rows that aren't blank,
   below the header, and no row runs over two lines. No two names are identical, and none is empty.
-- A row that's accepted gives the name, start and weeks in its cells, and the access days that its
-  cell is read as.
+- Each row that's read gives the name, start and weeks in its cells, and the access days that its
+  cell is read as. The customers are just those, unchanged and in the order in which they were read.
 
 The rest is only tested: opening the files, splitting the rain file into lines, finding the columns,
-keeping the customers in the file's order, reading lists of weekdays and the options, and accepting
-a good customers' file. So is refusing names that differ only in case.
+handing each row in turn to the code that reads it, reading lists of weekdays and the options, and
+accepting a good customers' file. So is refusing names that differ only in case, and line breaks
+other than LF and CR.
 
 **The tests** use examples, compare the whole output with a separate day-by-day model on generated
 inputs, and set two printed calendars side by side. They damage a sample of each file at every

@@ -28,6 +28,9 @@ pub fn parse_customers(text: Str) -> List<Customer> {
   // No row is dropped: unless the file is refused, each one that isn't blank gives a customer.
   claim if succeeds { result.size == filled_rows(rows_below_header(text)) }
 
+  // The customers are just those that the rows were read as, unchanged and in the same order.
+  claim if succeeds { is_as_parsed(result) }
+
   // No row takes in the next line, so a customer can't be lost inside someone else's cell.
   claim if succeeds {
     every row in all_rows(text) { is_on_one_line(row) }
@@ -45,6 +48,7 @@ pub fn parse_customers(text: Str) -> List<Customer> {
 }
 
 fn read_customer_rows(text: Str) -> List<Customer> {
+  claim if succeeds { is_as_parsed(result) }
   claim if succeeds { result.size == filled_rows(rows_below_header(text)) }
   claim if succeeds {
     every row in all_rows(text) { is_on_one_line(row) }
@@ -71,6 +75,7 @@ fn read_customer_rows(text: Str) -> List<Customer> {
 
     invariant reader.separator_byte() == ',' and not reader.is_exact()
     invariant customers.size + filled_rows(rows_left) == filled_rows(rows_below_header(text))
+    invariant is_as_parsed(customers)
     invariant every each in customers { is_one_line(each.name) }
     invariant every each in customers {
       unicode.name_key(each.name) returns _ and lines_by_name.has(unicode.name_key(each.name))
@@ -246,6 +251,11 @@ spec fn is_blank_row(row: [List<u8>]) -> Bool {
   every text in row {
     every char in utf8_chars(text) { is_blank_char(char) }
   }
+}
+
+spec fn is_as_parsed(customers: [Customer]) -> Bool {
+  customers.size == parse_customer.calls.size
+    and every at in 0..customers.size { parse_customer.calls[at].result == customers[at] }
 }
 
 spec fn is_on_one_line(row: [List<u8>]) -> Bool {

@@ -1,3 +1,5 @@
+import ./model
+
 const header = "name,start,weeks,access\n"
 const several_lines = "a cell has a line break, or a quote isn't closed on this line"
 
@@ -324,4 +326,19 @@ test "each line gives a customer, unless the file is refused" (one: Slips, other
   text = "name,town,start,weeks,access,pays,phone\n{line_with(one, 1)}\n{line_with(other, 2)}"
   customers = parse_customers(text) catch _ { return }
   expect (text, customers.size) == (text, 2)
+}
+
+data Entry { start: time.Date, weeks: Weeks, is_after_blank_row: Bool, access: model.Week }
+
+test "any good customers' file gives just what's written in it" (entries: List<Entry>) {
+  var text = "access,weeks,name,start\n", expected = List<Customer>()
+  for id, entry in entries {
+    if entry.is_after_blank_row { text.add(",,,\n") }
+    name = "Flat {entries.size - id}"
+    text.add("\"{entry.access.text()}\",{entry.weeks},{name},{entry.start}\n")
+    access = Set.of(days.Weekday.all.filter(day => entry.access.flags[Int(day)]))
+    expected.push(Customer { name, start: entry.start.day_number(), weeks: entry.weeks, access })
+  }
+
+  expect parse_customers(text) == expected
 }
