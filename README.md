@@ -106,5 +106,6 @@ other than LF and CR.
 
 **The tests** use examples, compare the whole output with a separate day-by-day model on generated
 inputs, and set two printed calendars side by side. They damage a sample of each file at every
-position, and compare what's read with a separate model. Scripts run the built program on 20,000
+position, and compare what's read with a separate model. They also draw customers' files that are
+good, that have other columns, or that have several slips. Scripts run the built program on 20,000
 customers, on the whole of the years 0 to 9999, and with an output that can't be written.
