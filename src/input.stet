@@ -4,7 +4,7 @@ import printf
 import time { DayNumber }
 import unicode
 import ./days
-import ./schedule { Customer, Weeks }
+import ./schedule { Customer, Minutes, Weeks }
 
 pub data Mistake { line: Int, message: Text }
 
@@ -21,10 +21,11 @@ const line_breaks: [Str; 8] = [
 ]
 
 // The position in each row of the cells that are read.
-data Columns { name: Size, start: Size, weeks: Size, access: Size }
+data Columns { name: Size, start: Size, weeks: Size, access: Size, minutes: Size? }
 
-// Reads CSV with a header row. Other columns, such as a phone number, are ignored.
-pub fn parse_customers(text: Str) -> List<Customer> {
+// Reads CSV with a header row. Other columns, such as a phone number, are ignored, and so is
+// "minutes" unless it's needed.
+pub fn parse_customers(text: Str, needs_minutes: Bool = false) -> List<Customer> {
   // No row is dropped: unless the file is refused, each one that isn't blank gives a customer.
   claim if succeeds { result.size == filled_rows(rows_below_header(text)) }
 
@@ -42,12 +43,17 @@ pub fn parse_customers(text: Str) -> List<Customer> {
     every customer in result { is_one_line(customer.name) }
   }
 
-  read_customer_rows(text) catch csv.ParseError(e) {
+  // If minutes are needed then everyone has them, and otherwise nobody does.
+  claim if succeeds {
+    every customer in result { (customer.minutes is not none) == needs_minutes }
+  }
+
+  read_customer_rows(text, needs_minutes) catch csv.ParseError(e) {
     fail Mistake { line: e.line, message: "{e.kind.message()}" }
   }
 }
 
-fn read_customer_rows(text: Str) -> List<Customer> {
+fn read_customer_rows(text: Str, needs_minutes: Bool) -> List<Customer> {
   claim if succeeds { is_as_parsed(result) }
   claim if succeeds { result.size == filled_rows(rows_below_header(text)) }
   claim if succeeds {
@@ -59,11 +65,15 @@ fn read_customer_rows(text: Str) -> List<Customer> {
     every customer in result { is_one_line(customer.name) }
   }
 
+  claim if succeeds {
+    every customer in result { (customer.minutes is not none) == needs_minutes }
+  }
+
   // A named_reader won't do, since it refuses a repeated heading even if that column is ignored.
   var reader = csv.reader(text, ',')
   header = if reader.next() { reader.row } else { List<Text>() }
   refuse_line_breaks(header, reader.line)
-  columns = find_columns(header, reader.line)
+  columns = find_columns(header, needs_minutes, reader.line)
 
   var customers = List<Customer>(), lines_by_name = Map<Text, Int>()
   spec var rows_left = rows_below_header(text)
@@ -116,13 +126,14 @@ fn read_customer_rows(text: Str) -> List<Customer> {
   customers
 }
 
-fn find_columns(header: [Text], line: Int) -> Columns {
+fn find_columns(header: [Text], needs_minutes: Bool, line: Int) -> Columns {
   headings = header.map(each => each.trim().lower_ascii())
   Columns {
     name: find_column(headings, "name", line),
     start: find_column(headings, "start", line),
     weeks: find_column(headings, "weeks", line),
     access: find_column(headings, "access", line),
+    minutes: if needs_minutes { find_column(headings, "minutes", line) } else { none },
   }
 }
 
@@ -157,6 +168,13 @@ fn parse_customer(row: [Text], columns: Columns, line: Int) -> Customer {
       and days.parse_weekdays(unicode.trim(row[columns.access])) == result.access
   }
 
+  claim if succeeds {
+    match columns.minutes {
+      some(at) => result.minutes is some(minutes) and unicode.trim(row[at]).to_int() == minutes
+      none => result.minutes is none
+    }
+  }
+
   claim if succeeds { is_one_line(result.name) }
 
   name = unicode.trim(row[columns.name])
@@ -172,10 +190,17 @@ fn parse_customer(row: [Text], columns: Columns, line: Int) -> Customer {
   access_text = unicode.trim(row[columns.access])
   access = days.parse_weekdays(access_text)
     else fail unexpected(access_text, "access days such as \"mon-wed fri\" or \"any\"", line)
-  Customer { name, start, weeks, access }
+  at = columns.minutes else return Customer { name, start, weeks, access }
+
+  minutes_text = unicode.trim(row[at])
+  minutes = parse_minutes(minutes_text)
+    else fail unexpected(minutes_text, "a number of minutes from 1 to {schedule.max_minutes}", line)
+  Customer { name, start, weeks, access, minutes }
 }
 
 fn parse_weeks(text: Str) -> Weeks? { Weeks.of(try text.to_int()) }
+
+fn parse_minutes(text: Str) -> Minutes? { Minutes.of(try text.to_int()) }
 
 // Reads one date on each line, in any order. A # starts a comment.
 pub fn parse_rain(text: Str) -> Set<Int> {

@@ -4,8 +4,8 @@ const header = "name,start,weeks,access\n"
 const several_lines = "a cell has a line break, or a quote isn't closed on this line"
 
 // Returns the mistake in a file of customers, as "line: message".
-fn customer_mistake(text: Str) -> Text {
-  _ = parse_customers(text) catch e { return "{e.line}: {e.message}" }
+fn customer_mistake(text: Str, needs_minutes: Bool = false) -> Text {
+  _ = parse_customers(text, needs_minutes) catch e { return "{e.line}: {e.message}" }
   "no mistake"
 }
 
@@ -92,6 +92,29 @@ test "a cycle is a whole number of weeks that fits in the calendar" {
   weeks = each("", "0", "-1", "1.5", "four", "521776", "99999999999999999999")
   expect customer_mistake(header + "Ann,2027-01-04,{weeks},any")
     == "2: expected a number of weeks from 1 to 521775, but found \"{weeks}\""
+}
+
+const timed_header = "name,start,weeks,access, Minutes\n"
+
+test "minutes are read if they're needed" {
+  text = timed_header + "Ann,2027-01-04,1,any,1\n,,,,\nBo,2027-01-04,1,any, 1440 "
+  expect parse_customers(text, needs_minutes: true).map(each => each.minutes) == [1, 1440]
+}
+
+test "minutes are a whole number up to a day, unless they aren't needed" {
+  minutes = each("", "0", "-1", "30.0", "1:30", "an hour", "1441", "99999999999999999999")
+  text = timed_header + "Ann,2027-01-04,1,any,{minutes}"
+  expect customer_mistake(text, needs_minutes: true)
+    == "2: expected a number of minutes from 1 to 1440, but found \"{minutes}\""
+  expect parse_customers(text) == parse_customers(header + "Ann,2027-01-04,1,any")
+}
+
+test "there has to be one column of minutes, unless they aren't needed" {
+  expect customer_mistake(header, needs_minutes: true)
+    == `1: the header has no column called "minutes"`
+  twice = "minutes,{timed_header}"
+  expect customer_mistake(twice, needs_minutes: true) == `1: two columns are called "minutes"`
+  expect customer_mistake(twice) == "no mistake"
 }
 
 test "a customer who is entered twice is refused" {
@@ -255,7 +278,7 @@ fn model_access(text: Str) -> days.Weekdays? {
 
 // Returns a file's customers, or none if it has a mistake. It shares only libraries with the real
 // code.
-fn model_customers(text: Str) -> List<Customer>? {
+fn model_customers(text: Str, needs_minutes: Bool = false) -> List<Customer>? {
   rows = csv.rows(text, ',') catch _ { return none }
   if rows.any(row => row.join("").chars.any(char => char is '\r' | '\n')) { return none }
   names = (try rows.first()).map(name => name.trim().lower_ascii())
@@ -263,6 +286,7 @@ fn model_customers(text: Str) -> List<Customer>? {
   if needed.any(name => names.count(other => other == name) > 1) { return none }
   (name_at, start_at) = (try names.find("name"), try names.find("start"))
   (weeks_at, access_at) = (try names.find("weeks"), try names.find("access"))
+  if needs_minutes and names.count(name => name == "minutes") != 1 { return none }
 
   var customers = List<Customer>()
   for row in rows[1..] {
@@ -272,11 +296,18 @@ fn model_customers(text: Str) -> List<Customer>? {
     name = unicode.trim(row[name_at])
     if name == "" or name.chars.any(char => char.is_unsafe_to_print()) { return none }
     if customers.any(other => other.name.equals_no_case_ascii(name)) { return none }
+
+    var minutes: Minutes? = none
+    if needs_minutes {
+      minutes = try Minutes.of(try unicode.trim(row[try names.find("minutes")]).to_int())
+    }
+
     customers.push(Customer {
       name,
       start: (try time.Date.parse(unicode.trim(row[start_at]))).day_number(),
       weeks: try Weeks.of(try unicode.trim(row[weeks_at]).to_int()),
       access: try model_access(unicode.trim(row[access_at])),
+      minutes,
     })
   }
 
@@ -295,6 +326,17 @@ test "a damaged customers' file gives all its customers, or is refused for a rea
   for text in damaged_copies(sample) {
     found = some(parse_customers(text)) catch _ { none }
     expect (text, found) == (text, model_customers(text))
+  }
+}
+
+test "a damaged file gives everyone's minutes, or is refused for a real mistake" {
+  timed = timed_header + "Ann,2027-01-04,4,mon,1440\r\n,,,,\nBo,2027-02-28,1,any,10"
+  expect model_customers(timed, needs_minutes: true)?.size == 2
+
+  needs_minutes = each(false, true)
+  for text in damaged_copies(timed) {
+    found = some(parse_customers(text, needs_minutes)) catch _ { none }
+    expect (text, found) == (text, model_customers(text, needs_minutes))
   }
 }
 

@@ -56,7 +56,7 @@ fn run(options: Options) {
 
   claim if fails :bad_input(_) { io.printed() == "" }
 
-  customers = read_input(options.customers, input.parse_customers)
+  customers = read_input(options.customers, text => input.parse_customers(text))
   rain = read_input(options.rain, input.parse_rain)
   working = days.parse_weekdays(options.work_days) else panic("WorkDays can always be parsed")
   diary = Diary { working, rain }

@@ -7,8 +7,19 @@ pub const max_weeks = 521_775
 
 pub type Weeks = Int where 1 <= it <= max_weeks
 
+pub const max_minutes = 1440
+
+pub type Minutes = Int where 1 <= it <= max_minutes
+
 // `start` is the first regular date, and `access` has the days when the property can be entered.
-pub data Customer { name: Text, start: DayNumber, weeks: Weeks, access: Weekdays }
+// `minutes` is how long a visit takes, which is only read if there's a day limit.
+pub data Customer {
+  name: Text,
+  start: DayNumber,
+  weeks: Weeks,
+  access: Weekdays,
+  minutes: Minutes? = none,
+}
 
 // The weekdays that the cleaner works, and the dates that were lost to rain.
 pub data Diary { working: Weekdays, rain: Set<Int> }
