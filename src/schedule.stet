@@ -1,5 +1,6 @@
 // The rules for when a visit takes place.
 import time { DayNumber }
+import ./backlog { Moves }
 import ./days { Day, Weekdays, weekday_of }
 
 // The longest cycle is as long as the calendar, which runs from the year 0 to 9999.
@@ -21,8 +22,8 @@ pub data Customer {
   minutes: Minutes? = none,
 }
 
-// The weekdays that the cleaner works, and the dates that were lost to rain.
-pub data Diary { working: Weekdays, rain: Set<Int> }
+// The weekdays that the cleaner works, the dates that were lost to rain, and any limit on a day.
+pub data Diary { working: Weekdays, rain: Set<Int>, limit: Minutes? = none }
 
 // Why a customer can't be visited on some day.
 pub type Obstacle = day_off | no_access | rain
@@ -37,6 +38,16 @@ pub data Visit { customer: Size, due: Day, day: Day? }
 // Returns the regular date that follows the one on `due`.
 pub fn Customer.next_due(self, due: Day) -> Day { due + 7 * @weeks }
 
+pub fn Customer.is_due(self, day: Day) -> Bool {
+  claim result == is_regular(self, day)
+
+  day >= @start and (day - @start) % (7 * @weeks) == 0
+}
+
+pub fn Customer.visit_minutes(self) -> Minutes {
+  @minutes else panic("with a day limit, every customer's minutes are read")
+}
+
 // Rain comes last, since it isn't to blame if the visit couldn't have been made anyway.
 pub fn obstacle(customer: Customer, diary: Diary, day: Day) -> Obstacle? {
   claim (result is none) == suits(customer, diary, day)
@@ -48,8 +59,8 @@ pub fn obstacle(customer: Customer, diary: Diary, day: Day) -> Obstacle? {
   none
 }
 
-// Returns the day of the visit whose regular date is `due`, or none if it's missed.
-fn visit_day(customer: Customer, diary: Diary, due: Day) -> Day? {
+// Returns the first day that suits the visit whose regular date is `due`, before the next is due.
+pub fn first_suitable_day(customer: Customer, diary: Diary, due: Day) -> Day? {
   claim is_right_day(customer, diary, due, result)
 
   for day in due..customer.next_due(due) {
@@ -57,6 +68,12 @@ fn visit_day(customer: Customer, diary: Diary, due: Day) -> Day? {
   }
 
   none
+}
+
+// Returns the day of the visit whose regular date is `due`, or none if it's missed.
+fn visit_day(customer: Customer, position: Size, diary: Diary, moves: Moves, due: Day) -> Day? {
+  if diary.limit is none { return first_suitable_day(customer, diary, due) }
+  if obstacle(customer, diary, due) is none { due } else { moves.get((position, due)) }
 }
 
 // Returns the latest regular date on or before `day`, or the first one if they're all later. The
@@ -71,7 +88,13 @@ fn Customer.current_due(self, day: DayNumber) -> Day {
 }
 
 // Returns one customer's part of `plan`. `position` is theirs in the list of customers.
-fn visits_to(customer: Customer, position: Size, diary: Diary, period: Period) -> List<Visit> {
+fn visits_to(
+  customer: Customer,
+  position: Size,
+  diary: Diary,
+  moves: Moves,
+  period: Period,
+) -> List<Visit> {
   claim every visit in result {
     visit.customer == position and is_right_day(customer, diary, visit.due, visit.day)
   }
@@ -91,7 +114,7 @@ fn visits_to(customer: Customer, position: Size, diary: Diary, period: Period) -
         == if other < due and is_owed(customer, diary, other, period) { 1 } else { 0 }
     }
 
-    day = visit_day(customer, diary, due)
+    day = visit_day(customer, position, diary, moves, due)
     was_made_earlier = day is some(made) and made < period.first
     if not was_made_earlier { visits.push(Visit { customer: position, due, day }) }
     due = customer.next_due(due)
@@ -118,6 +141,11 @@ pub fn plan(customers: [Customer], diary: Diary, period: Period) -> List<Visit> 
 
   claim is_in_order(result)
 
+  moves = match diary.limit {
+    some(limit) => backlog.find_moves(customers, diary, limit, period)
+    none => Moves()
+  }
+
   var visits = List<Visit>()
   for position, customer in customers {
     invariant every visit in visits { visit.customer < position }
@@ -128,7 +156,7 @@ pub fn plan(customers: [Customer], diary: Diary, period: Period) -> List<Visit> 
       }
     }
 
-    visits.append(visits_to(customer, position, diary, period))
+    visits.append(visits_to(customer, position, diary, moves, period))
   }
 
   visits

@@ -15,7 +15,7 @@ fn rain_on(dates: [Int]) -> Diary {
 
 // Returns the date in January of the customer's first visit.
 fn first_visit(customer: Customer, rain: [Int]) -> Int? {
-  visit_day(customer, rain_on(rain), customer.start).map(day => day - january(0))
+  first_suitable_day(customer, rain_on(rain), customer.start).map(day => day - january(0))
 }
 
 expect days.day_text(january(4)) == "Mon 2027-01-04"
