@@ -31,13 +31,28 @@ table obstacle_text(obstacle: Obstacle) -> Str {
   :rain      => "rain"
 }
 
-fn day_heading(day: Day, diary: Diary, has_visits: Bool) -> Text {
-  claim result == day_line(day, diary, has_visits)
+// The heading of a day that has visits.
+fn round_heading(day: Day, round: [Visit], customers: [Customer], diary: Diary) -> Text {
+  date = day_text(day)
+  limit = diary.limit else return date
+
+  var total = 0
+  for visit in round { total += customers[visit.customer].visit_minutes() }
+  heading = "{date}: {total} of {limit} minutes"
+  if total > limit { "{heading}, {total - limit} over" } else { heading }
+}
+
+fn empty_day_heading(day: Day, diary: Diary) -> Text {
+  claim result == day_line(day, diary, has_visits: false)
 
   date = day_text(day)
-  if has_visits { return date }
   if not diary.working.has(weekday_of(day)) { return "{date}: day off" }
   if diary.rain.has(day) { "{date}: rained off" } else { "{date}: no visits" }
+}
+
+// A waiting visit is tried on each day that suits it, so it didn't fit if it let the first go by.
+fn found_no_room(visit: Visit, customer: Customer, diary: Diary) -> Bool {
+  diary.limit is not none and visit.day != schedule.first_suitable_day(customer, diary, visit.due)
 }
 
 fn visit_text(visit: Visit, customer: Customer, diary: Diary, period: Period) -> Text {
@@ -47,7 +62,8 @@ fn visit_text(visit: Visit, customer: Customer, diary: Diary, period: Period) ->
 
   obstacle = schedule.obstacle(customer, diary, visit.due)
     else panic("a visit only leaves its regular date if something is in the way")
-  original = "{day_text(visit.due)} ({obstacle_text(obstacle)})"
+  crowding = if found_no_room(visit, customer, diary) { ", then no room" } else { "" }
+  original = "{day_text(visit.due)} ({obstacle_text(obstacle)}{crowding})"
   note = match visit.day {
     some(day) if day <= period.last => "moved from {original}"
     some(day) => "moved from {original} to {day_text(day)}"
@@ -89,9 +105,12 @@ pub fn print_calendar(customers: [Customer], diary: Diary, period: Period) {
   for day in period.first..period.last + 1 {
     invariant io.printed() == calendar.rounds_before(day)
 
-    Console.print(day_heading(day, diary, has_visits: sections.has(:round(day))))
-    round = sections.get(:round(day)) else continue
-    print_visits(round, customers, diary, period)
+    if sections.get(:round(day)) is some(round) {
+      Console.print(round_heading(day, round, customers, diary))
+      print_visits(round, customers, diary, period)
+    } else {
+      Console.print(empty_day_heading(day, diary))
+    }
   }
 
   for at, notice in Notice.all {
