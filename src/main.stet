@@ -1,4 +1,4 @@
-// rounds CUSTOMERS RAIN --from DATE --to DATE [--work-days DAYS]
+// rounds CUSTOMERS RAIN --from DATE --to DATE [--work-days DAYS] [--day-limit MINUTES]
 import cli
 import io
 import system
@@ -6,7 +6,7 @@ import time
 import ./days
 import ./input
 import ./report
-import ./schedule { Diary, Period }
+import ./schedule { Diary, Minutes, Period }
 
 // Prints each day's round of visits, with those that were rained off moved to a later day.
 data Options {
@@ -15,6 +15,7 @@ data Options {
   first: time.Date,                 // the first day to print, as YYYY-MM-DD
   last: time.Date,                  // the last day to print
   work_days: WorkDays = "mon-fri",  // the weekdays that you work
+  day_limit: Minutes?,              // a day's work, on past days too; needs a minutes column
 } where first <= last, "--to is before --from"
 
 Options is cli.Cli {
@@ -22,7 +23,8 @@ Options is cli.Cli {
   rain as "RAIN",
   first as "--from DATE",
   last as "--to DATE",
-  work_days as "--work-days DAYS"
+  work_days as "--work-days DAYS",
+  day_limit as "--day-limit MINUTES"
 }
 
 type WorkDays = Text where days.parse_weekdays(it) is not none, "must be like mon-wed,fri"
@@ -39,9 +41,12 @@ fn read_input<T: Owned>(file: cli.File, parse: fn(Str) -> T fails input.Mistake)
 fn run(options: Options) {
   // The calendar is for just what was read and asked for, so a file's mistake can't be passed over.
   claim before report.print_calendar(customers, diary, period) {
-    (any input.parse_customers(_) returned parsed { identical(parsed, customers) })
+    (any input.parse_customers(_, needs_minutes) returned parsed {
+      identical(parsed, customers) and needs_minutes == (options.day_limit is not none)
+    })
       and (any input.parse_rain(_) returned parsed { identical(parsed, diary.rain) })
       and days.parse_weekdays(options.work_days) == diary.working
+      and diary.limit == options.day_limit
       and period.first == options.first.day_number()
       and period.last == options.last.day_number()
   }
@@ -56,10 +61,11 @@ fn run(options: Options) {
 
   claim if fails :bad_input(_) { io.printed() == "" }
 
-  customers = read_input(options.customers, text => input.parse_customers(text))
+  has_limit = options.day_limit is not none
+  customers = read_input(options.customers, text => input.parse_customers(text, has_limit))
   rain = read_input(options.rain, input.parse_rain)
   working = days.parse_weekdays(options.work_days) else panic("WorkDays can always be parsed")
-  diary = Diary { working, rain }
+  diary = Diary { working, rain, limit: options.day_limit }
   period = Period { first: options.first.day_number(), last: options.last.day_number() }
 
   // with_stdout flushes what was printed, and fails if any of it was lost.

@@ -94,6 +94,164 @@ test "a reader that goes away ends the tool with 141" with scenarios {
   })
 }
 
+// Runs the command on these files, and expects it to print just this calendar.
+fn expect_calendar(options: Str, customers: Str, rain: Str, calendar: Str) {
+  with_tool(() => {
+    write_file("customers", customers)
+    write_file("rain", rain)
+    expect run_command("customers rain {options}") == CommandResult { stdout: "{calendar}\n" }
+  })
+}
+
+test "a backlog is spread over the days that have room" with scenarios {
+  customers = """
+    name,start,weeks,access,minutes
+    Ash,2027-01-04,6,any,60
+    Birch,2027-01-04,4,any,50
+    Cafe,2027-01-04,1,any,30
+    Dale,2027-01-04,8,any,20
+    Elm,2027-01-05,4,any,70
+    Fir,2027-01-06,4,any,60
+    """
+  rain = "2027-01-04\n"
+  calendar = """
+    Mon 2027-01-04: rained off
+    Tue 2027-01-05: 120 of 120 minutes
+      Cafe - moved from Mon 2027-01-04 (rain)
+      Dale - moved from Mon 2027-01-04 (rain)
+      Elm
+    Wed 2027-01-06: 110 of 120 minutes
+      Birch - moved from Mon 2027-01-04 (rain, then no room)
+      Fir
+    Thu 2027-01-07: 60 of 120 minutes
+      Ash - moved from Mon 2027-01-04 (rain, then no room)
+    Fri 2027-01-08: no visits
+    """
+  expect_calendar("--from 2027-01-04 --to 2027-01-08 --day-limit 120", customers, rain, calendar)
+}
+
+test "of two visits that are next due together, the older goes first" with scenarios {
+  customers = """
+    name,start,weeks,access,minutes
+    Ash,2027-01-05,1,any,60
+    Birch,2026-12-29,2,any,60
+    Cafe,2027-01-05,1,any,60
+    """
+  rain = "2026-12-29\n2026-12-30\n2026-12-31\n2027-01-01\n2027-01-04\n2027-01-05\n"
+  calendar = """
+    Wed 2027-01-06: 60 of 60 minutes
+      Birch - moved from Tue 2026-12-29 (rain)
+    Thu 2027-01-07: 60 of 60 minutes
+      Ash - moved from Tue 2027-01-05 (rain, then no room)
+    Fri 2027-01-08: 60 of 60 minutes
+      Cafe - moved from Tue 2027-01-05 (rain, then no room)
+    """
+  expect_calendar("--from 2027-01-06 --to 2027-01-08 --day-limit 60", customers, rain, calendar)
+}
+
+test "a visit that never finds room is missed" with scenarios {
+  customers = """
+    name,start,weeks,access,minutes
+    Ash,2027-01-04,1,mon-tue,10
+    Birch,2027-01-05,1,any,80
+    Cafe,2027-01-05,4,any,70
+    Hall,2027-01-04,2,any,130
+    Shop,2027-01-04,1,mon,10
+    """
+  rain = "2027-01-04\n"
+  calendar = """
+    Mon 2027-01-04: rained off
+    Tue 2027-01-05: 150 of 120 minutes, 30 over
+      Birch
+      Cafe
+    Wed 2027-01-06: no visits
+
+    Missed
+      Ash - due Mon 2027-01-04 (rain, then no room), no suitable day before Mon 2027-01-11
+      Hall - due Mon 2027-01-04 (rain, then no room), no suitable day before Mon 2027-01-18
+      Shop - due Mon 2027-01-04 (rain), no suitable day before Mon 2027-01-11
+    """
+  expect_calendar("--from 2027-01-04 --to 2027-01-06 --day-limit 120", customers, rain, calendar)
+}
+
+test "the days before and after the period are filled too" with scenarios {
+  customers = """
+    name,start,weeks,access,minutes
+    Ash,2026-12-25,4,fri,40
+    Birch,2027-01-01,4,any,30
+    Cafe,2027-01-08,4,any,30
+    Dale,2027-01-07,1,any,60
+    Elm,2027-01-11,4,any,10
+    Fir,2027-01-09,1,any,50
+    """
+  rain = "2026-12-25\n2027-01-07\n"
+  calendar = """
+    Thu 2027-01-07: rained off
+    Fri 2027-01-08: 30 of 60 minutes
+      Cafe
+
+    Moved past the end of this period
+      Ash - moved from Fri 2026-12-25 (rain, then no room) to Fri 2027-01-15
+      Dale - moved from Thu 2027-01-07 (rain, then no room) to Tue 2027-01-12
+    """
+  expect_calendar("--from 2027-01-07 --to 2027-01-08 --day-limit 60", customers, rain, calendar)
+}
+
+test "without a limit, the minutes are ignored" with scenarios {
+  customers = """
+    name,start,weeks,access,minutes
+    Ash,2027-01-04,6,any,an hour
+    Birch,2027-01-04,4,any,50
+    Cafe,2027-01-04,1,any,30
+    Dale,2027-01-04,8,any,
+    Elm,2027-01-05,4,any,70
+    Fir,2027-01-06,4,any,60
+    """
+  rain = "2027-01-04\n"
+  calendar = """
+    Mon 2027-01-04: rained off
+    Tue 2027-01-05
+      Ash - moved from Mon 2027-01-04 (rain)
+      Birch - moved from Mon 2027-01-04 (rain)
+      Cafe - moved from Mon 2027-01-04 (rain)
+      Dale - moved from Mon 2027-01-04 (rain)
+      Elm
+    """
+  expect_calendar("--from 2027-01-04 --to 2027-01-05", customers, rain, calendar)
+}
+
+test "with a limit, everyone needs their minutes" with scenarios {
+  with_tool(() => {
+    expect run_command("{weekend} --day-limit 120")
+      == refusal(`customers:1: the header has no column called "minutes"`)
+    write_file(
+      "customers",
+      "name,start,weeks,access,Minutes\nAsh,2027-01-04,1,any,30\nBirch,2027-01-04,1,any,\n",
+    )
+    expect run_command("{weekend} --day-limit 120")
+      == refusal(`customers:3: expected a number of minutes from 1 to 1440, but found ""`)
+  })
+}
+
+test "a limit is a whole number of minutes up to a day" with scenarios {
+  limit = each("0", "-1", "1441", "60.0", "6h", "")
+  with_tool(() => {
+    write_file("customers", "name,start,weeks,access,minutes\nAsh,2027-01-04,1,any,30\n")
+    outcome = run_command("{weekend} --day-limit={limit}")
+    expect outcome.exit_code == 2 and outcome.stdout == ""
+    expect outcome.stderr.lines()[0].contains("--day-limit")
+  })
+}
+
+test "the last of two limits counts" with scenarios {
+  expect_calendar(
+    "--from 2027-01-04 --to 2027-01-04 --day-limit 1 --day-limit 1440",
+    customers: "name,start,weeks,access,minutes\nAsh,2027-01-04,1,any,30\n",
+    rain: "",
+    calendar: "Mon 2027-01-04: 30 of 1440 minutes\n  Ash",
+  )
+}
+
 // Runs the command on the world's files.
 fn run_on(world: World, first: Int, last: Int) -> CommandResult {
   write_file("customers", world.customers_file())
