@@ -1,6 +1,6 @@
 // These tests run the real main on a simulated machine.
 import server/scenarios { CommandResult, run_command, start_command, write_file }
-import ./model { Offset, World }
+import ./model { Limit, Offset, World }
 
 const weekend = "customers rain --from 2027-01-08 --to 2027-01-10"
 
@@ -253,18 +253,23 @@ test "the last of two limits counts" with scenarios {
 }
 
 // Runs the command on the world's files.
-fn run_on(world: World, first: Int, last: Int) -> CommandResult {
+fn run_on(world: World, first: Int, last: Int, limit: Limit?) -> CommandResult {
   write_file("customers", world.customers_file())
   write_file("rain", world.rain_file())
   period = "--from {model.date(first)} --to {model.date(last)}"
-  run_command("customers rain {period} --work-days {world.working.text()}")
+  option = if limit is some(minutes) { " --day-limit {minutes}" } else { "" }
+  run_command("customers rain {period} --work-days {world.working.text()}{option}")
 }
 
-test "the whole output matches the model" (world: World, a: Offset, b: Offset) with scenarios {
+test "the whole output matches the model" (world: World, a: Offset, b: Offset, most: Limit)
+    with scenarios {
   first = min(a, b)
   last = max(a, b)
   with_tool(() => {
-    expect run_on(world, first, last) == CommandResult { stdout: world.calendar(first, last) }
+    for limit in [none, some(most)] {
+      expect run_on(world, first, last, limit)
+        == CommandResult { stdout: world.calendar(first, last, limit) }
+    }
   })
 }
 
@@ -285,7 +290,7 @@ fn settled_visits(calendar: Str) -> List<Text> {
 }
 
 fn first_date(line: Str) -> time.Date? {
-  line.words().filter_map(word => time.Date.parse(word)).first()
+  line.words().filter_map(word => time.Date.parse(word.trim_suffix(":"))).first()
 }
 
 test "two calendars in a row both mention a visit, but only one settles it" with scenarios {
@@ -299,13 +304,17 @@ test "two calendars in a row both mention a visit, but only one settles it" with
   })
 }
 
-test "two calendars in a row settle each regular visit exactly once" (world: World, edge: Offset)
-    with scenarios {
+test "two calendars in a row settle each regular visit exactly once" (
+  world: World,
+  edge: Offset,
+  most: Limit,
+) with scenarios {
+  limit = each(none, some(most))
   last = 16 * 7  // Everyone has had a whole cycle by then.
   with_tool(() => {
-    settled = settled_visits(run_on(world, 0, edge).stdout)
-      + settled_visits(run_on(world, edge + 1, last).stdout)
-    expect settled.sorted() == settled_visits(run_on(world, 0, last).stdout).sorted()
+    settled = settled_visits(run_on(world, 0, edge, limit).stdout)
+      + settled_visits(run_on(world, edge + 1, last, limit).stdout)
+    expect settled.sorted() == settled_visits(run_on(world, 0, last, limit).stdout).sorted()
 
     distinct = Set.of(settled)
     expect distinct.size == settled.size
@@ -314,6 +323,69 @@ test "two calendars in a row settle each regular visit exactly once" (world: Wor
       while due + 7 * client.weeks <= last {
         expect distinct.has("C{id} {model.date(due)}")
         due += 7 * client.weeks
+      }
+    }
+  })
+}
+
+// Returns the lines that a calendar prints for each of its days.
+fn rounds_of(calendar: Str) -> List<List<Text>> {
+  var rounds = List<List<Text>>()
+  for line in calendar.lines() {
+    if line == "" { break }
+    if not line.starts_with("  ") { rounds.push([]) }
+    rounds[rounds.size - 1].push(line)
+  }
+
+  rounds
+}
+
+test "with a limit, a day's round is the same in any period" (
+  world: World,
+  day: Offset,
+  limit: Limit,
+) with scenarios {
+  with_tool(() => {
+    expect rounds_of(run_on(world, day, day, limit).stdout)
+      == [rounds_of(run_on(world, 0, 70, limit).stdout)[day]]
+  })
+}
+
+test "a wet date never changes an earlier day's round" (world: World, day: Offset, most: Limit)
+    with scenarios {
+  limit = each(none, some(most))
+  var other = world
+  other.is_wet[day] = not world.is_wet[day]
+  with_tool(() => {
+    expect rounds_of(run_on(other, 0, 70, limit).stdout)[..day]
+      == rounds_of(run_on(world, 0, 70, limit).stdout)[..day]
+  })
+}
+
+test "no moved visit overfills a day, and none waits through a day with room" (
+  world: World,
+  limit: Limit,
+) with scenarios {
+  with_tool(() => {
+    var is_waiting = world.clients.map(_ => false)
+    for day, round in rounds_of(run_on(world, 0, 70, limit).stdout) {
+      var total = 0
+      for id, client in world.clients {
+        if day >= client.start and (day - client.start) % (7 * client.weeks) == 0 {
+          is_waiting[id] = true
+        }
+
+        if round.any(line => line.words().first() == "C{id}") {
+          is_waiting[id] = false
+          total += client.minutes
+        }
+      }
+
+      if round.any(line => line.contains("moved from")) { expect total <= limit }
+      for id, client in world.clients {
+        if is_waiting[id] and world.excuse(client, day) is none {
+          expect total + client.minutes > limit
+        }
       }
     }
   })

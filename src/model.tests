@@ -1,5 +1,6 @@
-// A slow version of the whole program, written from SPEC.md, that calls none of the real code. It
-// lives through the days one at a time, and keeps the visit that each customer is waiting for.
+// A slow version of the whole program, written from SPEC.md and the owner's rules for a day limit,
+// that calls none of the real code. It lives through the days one at a time, and keeps the visit
+// that each customer is waiting for.
 import time
 
 // Days count from Monday 2024-01-01, so that they include a leap day.
@@ -7,10 +8,14 @@ pub type Offset = Int where 0 <= it < 70
 
 type Weeks = Int where 1 <= it <= 6
 
+// These are small, so that visits often fill a day exactly, or are longer than the limit.
+type Minutes = Int where 1 <= it <= 5
+pub type Limit = Int where 1 <= it <= 8
+
 // One flag for each weekday, from Monday.
 pub data Week { flags: [Bool; 7] } where flags.has(true)
 
-pub data Client { start: Offset, weeks: Weeks, access: Week }
+pub data Client { start: Offset, weeks: Weeks, access: Week, minutes: Minutes }
 pub data World { clients: List<Client>, working: Week, is_wet: [Bool; 70] }
 
 const weekday_names: [Str; 7] = ["Mon", "Tue", "Wed", "Thu", "Fri", "Sat", "Sun"]
@@ -32,9 +37,10 @@ pub fn Week.text(self) -> Text {
 }
 
 pub fn World.customers_file(self) -> Text {
-  var text = "name,start,weeks,access\n"
+  var text = "name,start,weeks,minutes,access\n"
   for id, client in @clients {
-    text.add("C{id},{date(client.start)},{client.weeks},\"{client.access.text()}\"\n")
+    text.add("C{id},{date(client.start)},{client.weeks},{client.minutes},")
+    text.add("\"{client.access.text()}\"\n")
   }
 
   text
@@ -51,46 +57,73 @@ pub fn World.rain_file(self) -> Text {
 
 fn World.rains(self, day: Int) -> Bool { day < @is_wet.size and @is_wet[day] }
 
-fn World.excuse(self, client: Client, day: Int) -> Text? {
+pub fn World.excuse(self, client: Client, day: Int) -> Text? {
   if not @working.flags[day % 7] { return "day off" }
   if not client.access.flags[day % 7] { return "no access" }
   if @rains(day) { "rain" } else { none }
 }
 
-// How a visit ended: it was made on `day`, or the next one fell due on `day`.
-data Ending { id: Int, due: Int, excuse: Text?, day: Int, was_made: Bool }
+// A visit has ended if it was made on `day`, or the next one fell due on `day`.
+data Job {
+  id: Int,
+  due: Int,
+  excuse: Text?,
+  day: Int,
+  was_made: Bool = false,
+  found_no_room: Bool = false,
+}
 
-fn World.endings(self) -> List<Ending> {
-  var endings = List<Ending>()
-  for id, client in @clients {
-    var waiting: Int? = none, next_due: Int = client.start
-    for day in 0..=70 + 6 * 7 {
-      if day == next_due {
-        if waiting is some(due) {
-          endings.push(Ending { id, due, excuse: @excuse(client, due), day, was_made: false })
-        }
+// Returns the visits that have ended, by customer and then by regular date.
+fn World.endings(self, limit: Limit?) -> List<Job> {
+  var endings = List<Job>(), waiting = List<Job>()
+  var next_due = @clients.map(client => Int(client.start))
+  for day in 0..=70 + 6 * 7 {
+    for job in waiting {
+      if next_due[job.id] == day { endings.push(Job { ..job, day }) }
+    }
 
-        waiting = day
-        next_due += 7 * client.weeks
+    waiting.retain(job => next_due[job.id] != day)
+
+    var total = 0
+    for id, client in @clients {
+      if next_due[id] != day { continue }
+      next_due[id] += 7 * client.weeks
+      job = Job { id, due: day, excuse: @excuse(client, day), day }
+      if job.excuse is none {
+        endings.push(Job { ..job, was_made: true })
+        total += client.minutes
+      } else {
+        waiting.push(job)
       }
+    }
 
-      if waiting is some(due) and @excuse(client, day) is none {
-        endings.push(Ending { id, due, excuse: @excuse(client, due), day, was_made: true })
-        waiting = none
+    in_turn = waiting.sorted_by(job => (next_due[job.id], job.due, job.id))
+    waiting.clear()
+    for job in in_turn {
+      client = @clients[job.id]
+      if @excuse(client, day) is not none {
+        waiting.push(job)
+      } else if limit is some(most) and total + client.minutes > most {
+        waiting.push(Job { ..job, found_no_room: true })
+      } else {
+        endings.push(Job { ..job, day, was_made: true })
+        total += client.minutes
       }
     }
   }
 
-  endings
+  endings.sorted_by(job => (job.id, job.due))
 }
 
-pub fn World.calendar(self, first: Offset, last: Offset) -> Text {
-  var rounds: List<Text> = List.filled(last + 1, "")
+pub fn World.calendar(self, first: Offset, last: Offset, limit: Limit?) -> Text {
+  var rounds: List<Text> = List.filled(last + 1, ""), totals = List.filled(last + 1, 0)
   var moved_past = "", missed = "", missed_earlier = ""
-  for ending in @endings() {
+  for ending in @endings(limit) {
     if ending.due > last { continue }
     name = "  C{ending.id}"
-    original = "{long_date(ending.due)} ({ending.excuse else "none"})"
+    crowding = if ending.found_no_room { ", then no room" } else { "" }
+    original = "{long_date(ending.due)} ({ending.excuse else "none"}{crowding})"
+    if ending.was_made and ending.day <= last { totals[ending.day] += @clients[ending.id].minutes }
     if not ending.was_made {
       line = "{name} - due {original}, no suitable day before {long_date(ending.day)}\n"
       if ending.due >= first {
@@ -116,6 +149,9 @@ pub fn World.calendar(self, first: Offset, last: Offset) -> Text {
       text += ": rained off"
     } else if rounds[day] == "" {
       text += ": no visits"
+    } else if limit is some(most) {
+      text += ": {totals[day]} of {most} minutes"
+      if totals[day] > most { text += ", {totals[day] - most} over" }
     }
 
     text += "\n{rounds[day]}"
