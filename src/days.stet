@@ -1,9 +1,11 @@
 // Days, weekdays, and how people write them.
 import time
 
+pub const first_day = -719_528  // 0000-01-01
+
 // A day as a count from 1970-01-01. The dates that a user gives are in the years 0 to 9999, but a
 // visit can move beyond them.
-pub type Day = Int where it >= -719_528
+pub type Day = Int where it >= first_day
 
 pub table Weekday | short_name: Str {
   monday          | "Mon"

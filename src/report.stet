@@ -33,17 +33,24 @@ table obstacle_text(obstacle: Obstacle) -> Str {
 
 // The heading of a day that has visits.
 fn round_heading(day: Day, round: [Visit], customers: [Customer], diary: Diary) -> Text {
+  claim result == round_line(day, round, customers, diary)
+
   date = day_text(day)
   limit = diary.limit else return date
 
   var total = 0
-  for visit in round { total += customers[visit.customer].visit_minutes() }
+  for at, visit in round {
+    invariant total == round_minutes(round[..at], customers)
+
+    total += customers[visit.customer].visit_minutes()
+  }
+
   heading = "{date}: {total} of {limit} minutes"
   if total > limit { "{heading}, {total - limit} over" } else { heading }
 }
 
 fn empty_day_heading(day: Day, diary: Diary) -> Text {
-  claim result == day_line(day, diary, has_visits: false)
+  claim result == empty_day_line(day, diary)
 
   date = day_text(day)
   if not diary.working.has(weekday_of(day)) { return "{date}: day off" }
@@ -52,7 +59,12 @@ fn empty_day_heading(day: Day, diary: Diary) -> Text {
 
 // A waiting visit is tried on each day that suits it, so it didn't fit if it let the first go by.
 fn found_no_room(visit: Visit, customer: Customer, diary: Diary) -> Bool {
-  diary.limit is not none and visit.day != schedule.first_suitable_day(customer, diary, visit.due)
+  claim result == was_turned_away(visit, customer, diary)
+
+  if diary.limit is none { return false }
+  first = schedule.first_suitable_day(customer, diary, visit.due) else return false
+  day = visit.day else return true
+  first < day
 }
 
 fn visit_text(visit: Visit, customer: Customer, diary: Diary, period: Period) -> Text {

@@ -11,12 +11,14 @@ pub proof fn each_visit_is_printed_once(
   due: Day,
 ) {
   require position < customers.size
-  claim times_printed(schedule.plan(customers, diary, period), period, position, due)
-    == if schedule.is_owed(customers[position], diary, due, period) { 1 } else { 0 }
+  claim if schedule.plan(customers, diary, period) returns planned {
+    times_printed(planned, period, position, due)
+      == if schedule.is_owed(customers, diary, position, due, period) { 1 } else { 0 }
+  }
 
   if schedule.plan(customers, diary, period) returns planned {
     prove every visit in planned {
-      schedule.is_owed(customers[visit.customer], diary, visit.due, period)
+      schedule.is_owed(customers, diary, visit.customer, visit.due, period)
     }
 
     prove every visit in planned {
@@ -44,13 +46,15 @@ pub proof fn one_date_settles_a_visit(
   require visit.customer < customers.size
   require time.DayNumber.of(visit.due) is not none  // No calendar has one that's due after 9999.
   require schedule.is_regular(customers[visit.customer], visit.due)
-  require schedule.is_right_day(customers[visit.customer], diary, visit.due, visit.day)
-  claim times_settled(schedule.plan(customers, diary, period), period, visit.customer, visit.due)
-    == if period.first <= (visit.day else visit.due) <= period.last { 1 } else { 0 }
+  require schedule.is_right_day(customers, diary, visit.customer, visit.due, visit.day)
+  claim if schedule.plan(customers, diary, period) returns planned {
+    times_settled(planned, period, visit.customer, visit.due)
+      == if period.first <= (visit.day else visit.due) <= period.last { 1 } else { 0 }
+  }
 
   if schedule.plan(customers, diary, period) returns planned {
     prove every other in planned {
-      schedule.is_owed(customers[other.customer], diary, other.due, period)
+      schedule.is_owed(customers, diary, other.customer, other.due, period)
     }
 
     settled_by_its_date(planned, period, visit)
@@ -68,15 +72,17 @@ pub proof fn no_visit_is_settled_twice(
   due: Day,
 ) {
   require position < customers.size, earlier.last < later.first
-  claim times_settled(schedule.plan(customers, diary, earlier), earlier, position, due)
-      + times_settled(schedule.plan(customers, diary, later), later, position, due)
-    <= 1
+  claim if schedule.plan(customers, diary, earlier) returns planned
+      and schedule.plan(customers, diary, later) returns others {
+    times_settled(planned, earlier, position, due) + times_settled(others, later, position, due)
+      <= 1
+  }
 
   if schedule.plan(customers, diary, earlier) returns planned
       and schedule.plan(customers, diary, later) returns others {
     if planned.first_where(visit => visit.customer == position and visit.due == due)
         is some(visit) {
-      prove schedule.is_owed(customers[position], diary, due, earlier)
+      prove schedule.is_owed(customers, diary, position, due, earlier)
       one_date_settles_a_visit(customers, diary, earlier, visit)
       one_date_settles_a_visit(customers, diary, later, visit)  // That date can't be in both.
     } else {

@@ -35,10 +35,13 @@ spec fn Calendar.rounds_before(self, end: Day) -> [u8] {
 
   day = end - 1
   round = listed(@planned, :round(day), @period)
-  @rounds_before(day)
-    + day_line(day, @diary, has_visits: round.size > 0)
-    + "\n"
-    + visit_lines(round, @customers, @diary, @period)
+  heading = if round.size > 0 {
+    round_line(day, round, @customers, @diary)
+  } else {
+    empty_day_line(day, @diary)
+  }
+
+  @rounds_before(day) + heading + "\n" + visit_lines(round, @customers, @diary, @period)
 }
 
 spec fn Calendar.notice_text(self, notice: Notice) -> [u8] {
@@ -47,9 +50,21 @@ spec fn Calendar.notice_text(self, notice: Notice) -> [u8] {
   "\n".bytes + notice.heading + "\n" + visit_lines(visits, @customers, @diary, @period)
 }
 
-spec fn day_line(day: Day, diary: Diary, has_visits: Bool) -> [u8] {
+spec fn round_line(day: Day, round: [Visit], customers: [Customer], diary: Diary) -> [u8] {
+  opaque
   date = day_text(day).bytes
-  if has_visits { return date }
+  limit = diary.limit else return date
+  total = round_minutes(round, customers)
+  excess = if total > limit { ", ".bytes + signed_decimal(total - limit) + " over" } else { [] }
+  date + ": " + signed_decimal(total) + " of " + signed_decimal(limit) + " minutes" + excess
+}
+
+spec fn round_minutes(round: [Visit], customers: [Customer]) -> Int {
+  round.sum(visit => customers.get(visit.customer)?.minutes else 0)
+}
+
+spec fn empty_day_line(day: Day, diary: Diary) -> [u8] {
+  date = day_text(day).bytes
   if not diary.working.has(weekday_of(day)) { return date + ": day off" }
   date + if diary.rain.has(day) { ": rained off" } else { ": no visits" }
 }
@@ -66,7 +81,9 @@ spec fn visit_line(visit: Visit, customers: [Customer], diary: Diary, period: Pe
 // Any visit that isn't on its regular date has that date beside it, and what was in the way.
 spec fn note_on(visit: Visit, customer: Customer, diary: Diary, period: Period) -> [u8] {
   opaque
-  original = day_text(visit.due).bytes + " (" + reason_on(visit.due, customer, diary) + ")"
+  crowding = if was_turned_away(visit, customer, diary) { ", then no room".bytes } else { [] }
+  original =
+    day_text(visit.due).bytes + " (" + reason_on(visit.due, customer, diary) + crowding + ")"
   match visit.day {
     some(day) if day == visit.due => []
     some(day) if day > period.last => " - moved from ".bytes + original + " to " + day_text(day)
@@ -76,6 +93,15 @@ spec fn note_on(visit: Visit, customer: Customer, diary: Diary, period: Period) 
       next_due = visit.due.checked_add(7 * customer.weeks) else return []
       " - due ".bytes + original + ", no suitable day before " + day_text(next_due)
     }
+  }
+}
+
+// There's a limit, and the visit waited through a day that suited it.
+spec fn was_turned_away(visit: Visit, customer: Customer, diary: Diary) -> Bool {
+  diary.limit is not none and any day: Day {
+    visit.due <= day < visit.due + 7 * customer.weeks
+      and schedule.suits(customer, diary, day)
+      and not (visit.day is some(made) and made <= day)
   }
 }
 

@@ -1,6 +1,6 @@
 // The rules for when a visit takes place.
 import time { DayNumber }
-import ./backlog { Moves }
+import ./backlog { Moves, can_go }
 import ./days { Day, Weekdays, weekday_of }
 
 // The longest cycle is as long as the calendar, which runs from the year 0 to 9999.
@@ -61,7 +61,7 @@ pub fn obstacle(customer: Customer, diary: Diary, day: Day) -> Obstacle? {
 
 // Returns the first day that suits the visit whose regular date is `due`, before the next is due.
 pub fn first_suitable_day(customer: Customer, diary: Diary, due: Day) -> Day? {
-  claim is_right_day(customer, diary, due, result)
+  claim is_first_suitable(customer, diary, due, result)
 
   for day in due..customer.next_due(due) {
     if obstacle(customer, diary, day) is none { return day }
@@ -71,7 +71,14 @@ pub fn first_suitable_day(customer: Customer, diary: Diary, due: Day) -> Day? {
 }
 
 // Returns the day of the visit whose regular date is `due`, or none if it's missed.
-fn visit_day(customer: Customer, position: Size, diary: Diary, moves: Moves, due: Day) -> Day? {
+fn visit_day(customers: [Customer], position: Size, diary: Diary, moves: Moves, due: Day) -> Day? {
+  proved require position < customers.size and is_regular(customers[position], due)
+  proved require diary.limit is none
+    or suits(customers[position], diary, due)
+    or is_right_day(customers, diary, position, due, moves.get((position, due)))
+  claim is_right_day(customers, diary, position, due, result)
+
+  customer = customers[position]
   if diary.limit is none { return first_suitable_day(customer, diary, due) }
   if obstacle(customer, diary, due) is none { due } else { moves.get((position, due)) }
 }
@@ -89,32 +96,35 @@ fn Customer.current_due(self, day: DayNumber) -> Day {
 
 // Returns one customer's part of `plan`. `position` is theirs in the list of customers.
 fn visits_to(
-  customer: Customer,
+  customers: [Customer],
   position: Size,
   diary: Diary,
   moves: Moves,
   period: Period,
 ) -> List<Visit> {
+  proved require position < customers.size
+  proved require diary.limit is none or backlog.are_right_moves(moves, customers, diary, period)
   claim every visit in result {
-    visit.customer == position and is_right_day(customer, diary, visit.due, visit.day)
+    visit.customer == position and is_right_day(customers, diary, position, visit.due, visit.day)
   }
 
   claim every due: Day {
     result.count(visit => visit.due == due)
-      == if is_owed(customer, diary, due, period) { 1 } else { 0 }
+      == if is_owed(customers, diary, position, due, period) { 1 } else { 0 }
   }
 
   claim is_in_order(result)
 
+  customer = customers[position]
   var visits = List<Visit>(), due = customer.current_due(period.first)
   while due <= period.last {
     invariant is_regular(customer, due) and period.first < due + 7 * customer.weeks
     invariant every other: Day {
       visits.count(visit => visit.due == other)
-        == if other < due and is_owed(customer, diary, other, period) { 1 } else { 0 }
+        == if other < due and is_owed(customers, diary, position, other, period) { 1 } else { 0 }
     }
 
-    day = visit_day(customer, position, diary, moves, due)
+    day = visit_day(customers, position, diary, moves, due)
     was_made_earlier = day is some(made) and made < period.first
     if not was_made_earlier { visits.push(Visit { customer: position, due, day }) }
     due = customer.next_due(due)
@@ -128,14 +138,14 @@ pub fn plan(customers: [Customer], diary: Diary, period: Period) -> List<Visit> 
   // Every visit is on the right day.
   claim every visit in result {
     visit.customer < customers.size
-      and is_right_day(customers[visit.customer], diary, visit.due, visit.day)
+      and is_right_day(customers, diary, visit.customer, visit.due, visit.day)
   }
 
   // Each visit that's owed is there exactly once, and nothing else is.
   claim every position in 0..customers.size {
     every due: Day {
       result.count(visit => visit.customer == position and visit.due == due)
-        == if is_owed(customers[position], diary, due, period) { 1 } else { 0 }
+        == if is_owed(customers, diary, position, due, period) { 1 } else { 0 }
     }
   }
 
@@ -147,19 +157,27 @@ pub fn plan(customers: [Customer], diary: Diary, period: Period) -> List<Visit> 
   }
 
   var visits = List<Visit>()
-  for position, customer in customers {
+  for position in 0..customers.size {
     invariant every visit in visits { visit.customer < position }
     invariant every other in 0..customers.size {
       every due: Day {
         visits.count(visit => visit.customer == other and visit.due == due)
-          == if other < position and is_owed(customers[other], diary, due, period) { 1 } else { 0 }
+          == if other < position and is_owed(customers, diary, other, due, period) { 1 } else { 0 }
       }
     }
 
-    visits.append(visits_to(customer, position, diary, moves, period))
+    visits.append(visits_to(customers, position, diary, moves, period))
   }
 
   visits
+}
+
+// Without a limit, each visit is simply on the earliest day that suits.
+pub proof fn only_a_limit_delays_a_visit(customers: [Customer], diary: Diary, period: Period) {
+  require diary.limit is none
+  claim every visit in plan(customers, diary, period) {
+    is_first_suitable(customers[visit.customer], diary, visit.due, visit.day)
+  }
 }
 
 // The cleaner is never sent out in the rain, on a day off, or to a locked gate.
@@ -196,16 +214,24 @@ pub proof fn rain_never_shifts_a_cycle(
 ) {
   require position < customers.size, period.first <= day <= period.last
   require is_regular(customers[position], day), suits(customers[position], diary, day)
-  claim any visit in plan(customers, diary, period) {
-    visit.customer == position and visit.day == day
+  claim if plan(customers, diary, period) returns visits {
+    any visit in visits { visit.customer == position and visit.day == day }
+  }
+
+  prove can_go(customers, diary, position, day)
+  prove is_owed(customers, diary, position, day, period)
+
+  if plan(customers, diary, period) returns visits {
+    prove visits.count(visit => visit.customer == position and visit.due == day) == 1
   }
 }
 
 // A visit that one calendar puts on a day is on that day in every calendar that covers it.
 pub proof fn calendars_agree(customers: [Customer], diary: Diary, one: Period, other: Period) {
-  claim every visit in plan(customers, diary, one) {
-    if visit.day is some(day) and other.first <= day <= other.last {
-      plan(customers, diary, other).has(visit)
+  claim if plan(customers, diary, one) returns visits
+      and plan(customers, diary, other) returns others {
+    every visit in visits {
+      if visit.day is some(day) and other.first <= day <= other.last { others.has(visit) }
     }
   }
 
@@ -217,7 +243,7 @@ pub proof fn calendars_agree(customers: [Customer], diary: Diary, one: Period, o
       prove is_regular(customer, visit.due)  // A plan only has visits that are owed.
 
       // So the other plan has this visit too, and there's only one right day for it.
-      prove is_owed(customer, diary, visit.due, other)
+      prove is_owed(customers, diary, visit.customer, visit.due, other)
     }
   }
 }
@@ -225,15 +251,35 @@ pub proof fn calendars_agree(customers: [Customer], diary: Diary, one: Period, o
 // The terms below are SPEC.md's rules, for the claims to use.
 
 // The day is dry, is a working day and allows access to the property.
-spec fn suits(customer: Customer, diary: Diary, day: Day) -> Bool {
+pub spec fn suits(customer: Customer, diary: Diary, day: Day) -> Bool {
   not diary.rain.has(day)
     and diary.working.has(weekday_of(day))
     and customer.access.has(weekday_of(day))
 }
 
-// A visit is on the earliest day that suits, from its regular date up to but not including the next
-// one. It's missed only if there's no such day.
-pub spec fn is_right_day(customer: Customer, diary: Diary, due: Day, chosen: Day?) -> Bool {
+// A visit is on the earliest day that can take it, from its regular date up to but not including
+// the next one. It's missed only if there's no such day. Without a limit, any day that suits can.
+pub spec fn is_right_day(
+  customers: [Customer],
+  diary: Diary,
+  position: Size,
+  due: Day,
+  chosen: Day?,
+) -> Bool {
+  customer = customers.get(position) else return false
+  next_due = due + 7 * customer.weeks
+  match chosen {
+    some(day) => due <= day < next_due
+      and can_go(customers, diary, position, day)
+      and every earlier in due..day { not can_go(customers, diary, position, earlier) }
+    none => every day: Day {
+      if due <= day < next_due { not can_go(customers, diary, position, day) }
+    }
+  }
+}
+
+// This is the earliest day of the cycle that suits, or none if there's no such day.
+pub spec fn is_first_suitable(customer: Customer, diary: Diary, due: Day, chosen: Day?) -> Bool {
   next_due = due + 7 * customer.weeks
   match chosen {
     some(day) => due <= day < next_due
@@ -250,11 +296,18 @@ pub spec fn is_regular(customer: Customer, day: Int) -> Bool {
 
 // A visit is owed from its regular date until it's made or the next one falls due. This says that
 // it's owed on some day of the period.
-pub spec fn is_owed(customer: Customer, diary: Diary, due: Day, period: Period) -> Bool {
+pub spec fn is_owed(
+  customers: [Customer],
+  diary: Diary,
+  position: Size,
+  due: Day,
+  period: Period,
+) -> Bool {
+  customer = customers.get(position) else return false
   is_regular(customer, due)
     and due <= period.last
     and period.first < due + 7 * customer.weeks
-    and every day in due..period.first { not suits(customer, diary, day) }
+    and every day in due..period.first { not can_go(customers, diary, position, day) }
 }
 
 // Visits are in the order of the customers' file, and one customer's are by regular date.

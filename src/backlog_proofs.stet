@@ -1,0 +1,434 @@
+// Why the queue in find_moves follows the rules in backlog_rules.stet.
+part of backlog
+
+// The queue holds the movable visits that are still waiting as the day begins, once each. Those
+// that are due today and can't stay have joined it too, for the first `joined` customers.
+spec fn is_queue(
+  queue: [Waiting],
+  customers: [Customer],
+  diary: Diary,
+  day: Day,
+  joined: Int,
+) -> Bool {
+  (every visit in queue {
+    describes(visit, customers, day) and is_queued(customers, diary, visit.customer, day, joined)
+  })
+    and (every at in 0..customers.size {
+      if is_queued(customers, diary, at, day, joined) {
+        any visit in queue { visit.customer == at }
+      }
+    })
+    and every i in 0..queue.size {
+      every j in 0..i { queue[i].customer != queue[j].customer }
+    }
+}
+
+spec fn describes(visit: Waiting, customers: [Customer], day: Day) -> Bool {
+  customer = customers.get(visit.customer) else return false
+  visit.due == last_due(customer, day)
+    and visit.next_due == visit.due + 7 * customer.weeks
+    and visit.minutes == minutes_of(customer)
+}
+
+spec fn is_queued(customers: [Customer], diary: Diary, at: Size, day: Day, joined: Int) -> Bool {
+  customer = customers.get(at) else return false
+  if day < customer.start or not is_movable(customer, diary) { return false }
+  if is_regular(customer, day) { return at < joined and not suits(customer, diary, day) }
+  every earlier in last_due(customer, day)..day { not can_go(customers, diary, at, earlier) }
+}
+
+spec fn is_movable(customer: Customer, diary: Diary) -> Bool {
+  diary.limit is some(limit)
+    and minutes_of(customer) <= limit
+    and any weekday in customer.access { diary.working.has(weekday) }
+}
+
+spec fn is_in_turn(queue: [Waiting]) -> Bool {
+  every i in 0..queue.size {
+    every j in 0..i { not queue[i].is_ahead_of(queue[j]) }
+  }
+}
+
+// The minutes of the visits that stay on this regular date, for the first `count` customers.
+spec fn regular_minutes(customers: [Customer], diary: Diary, day: Day, count: Int) -> Int {
+  range_list(0, count).sum(at => {
+    if customers.get(at) is some(customer)
+        and is_regular(customer, day)
+        and suits(customer, diary, day) {
+      minutes_of(customer)
+    } else {
+      0
+    }
+  })
+}
+
+spec fn moved_minutes(tried: [Waiting], customers: [Customer], diary: Diary, day: Day) -> Int {
+  tried.sum(visit => if is_visited(customers, diary, visit.customer, day) {
+    visit.minutes
+  } else {
+    0
+  })
+}
+
+// The minutes that are on the day once these visits have been tried, added up by customer.
+spec fn minutes_after(tried: [Waiting], customers: [Customer], diary: Diary, day: Day) -> Int {
+  range_list(0, customers.size).sum(at => share_after(tried, customers, diary, at, day))
+}
+
+spec fn share_after(
+  tried: [Waiting],
+  customers: [Customer],
+  diary: Diary,
+  at: Int,
+  day: Day,
+) -> Int {
+  if is_visited(customers, diary, at, day)
+      and (is_regular(customers[at], day) or any visit in tried { visit.customer == at }) {
+    minutes_of(customers[at])
+  } else {
+    0
+  }
+}
+
+spec fn are_recorded(
+  before: Moves,
+  after: Moves,
+  taken: [Waiting],
+  period: Period,
+  day: Day,
+) -> Bool {
+  every at: Size {
+    every due: Day {
+      after.get((at, due))
+        == if any visit in taken {
+          visit.customer == at
+            and visit.due == due
+            and period.first < visit.next_due
+            and due <= period.last
+        } {
+          some(day)
+        } else {
+          before.get((at, due))
+        }
+    }
+  }
+}
+
+spec fn are_moves_before(
+  end: Day,
+  moves: Moves,
+  customers: [Customer],
+  diary: Diary,
+  period: Period,
+) -> Bool {
+  every at in 0..customers.size {
+    every due: Day {
+      if needs_a_move(customers[at], diary, due, period) {
+        is_move_before(end, moves.get((at, due)), customers, diary, at, due)
+      }
+    }
+  }
+}
+
+spec fn is_move_before(
+  end: Day,
+  move: Day?,
+  customers: [Customer],
+  diary: Diary,
+  at: Size,
+  due: Day,
+) -> Bool {
+  customer = customers.get(at) else return false
+  match move {
+    some(day) => day < end and is_right_day(customers, diary, at, due, day)
+    none => every day in due..min(end, due + 7 * customer.weeks) {
+      not can_go(customers, diary, at, day)
+    }
+  }
+}
+
+// A day is in just one of a customer's cycles.
+pub proof fn last_due_is(customer: Customer, due: Day, day: Day) {
+  require is_regular(customer, due), due <= day < due + 7 * customer.weeks
+  claim last_due(customer, day) == due
+}
+
+// No day takes a visit that can_ever_move keeps out of the queue.
+proof fn only_movable_visits_move(customers: [Customer], diary: Diary, at: Size, day: Day) {
+  require at < customers.size, diary.limit is not none
+  require can_go(customers, diary, at, day), not is_regular(customers[at], day)
+  claim is_movable(customers[at], diary)
+}
+
+proof fn regular_visit_stays(customers: [Customer], diary: Diary, at: Size, day: Day) {
+  require at < customers.size, is_regular(customers[at], day)
+  claim is_visited(customers, diary, at, day) == suits(customers[at], diary, day)
+
+  last_due_is(customers[at], day, day)
+}
+
+proof fn moved_only_if_queued(customers: [Customer], diary: Diary, at: Size, day: Day) {
+  require at < customers.size, diary.limit is not none
+  require is_visited(customers, diary, at, day), not is_regular(customers[at], day)
+  claim is_queued(customers, diary, at, day, customers.size)
+
+  only_movable_visits_move(customers, diary, at, day)
+}
+
+proof fn minutes_before_add_up(
+  customers: [Customer],
+  diary: Diary,
+  at: Size,
+  day: Day,
+  count: Size,
+) {
+  require at < customers.size, count <= customers.size
+  decreases count
+  claim minutes_before(customers, diary, at, day, count) == range_list(0, count).sum(other => {
+    if goes_before(customers, other, at, day) and is_visited(customers, diary, other, day) {
+      minutes_of(customers[other])
+    } else {
+      0
+    }
+  })
+
+  if count > 0 { minutes_before_add_up(customers, diary, at, day, count - 1) }
+}
+
+proof fn tried_visits_add_up(
+  queue: [Waiting],
+  count: Int,
+  customers: [Customer],
+  diary: Diary,
+  day: Day,
+) {
+  require is_queue(queue, customers, diary, day, joined: customers.size), 0 <= count <= queue.size
+  decreases count
+  claim minutes_after(queue[..count], customers, diary, day)
+    == regular_minutes(customers, diary, day, customers.size)
+      + moved_minutes(queue[..count], customers, diary, day)
+
+  if count == 0 {
+    prove every at in 0..customers.size {
+      if is_regular(customers[at], day) {
+        is_visited(customers, diary, at, day) == suits(customers[at], diary, day)
+      }
+    } by {
+      regular_visit_stays(customers, diary, at, day)
+    }
+  } else {
+    tried_visits_add_up(queue, count - 1, customers, diary, day)
+    spec visit = queue[count - 1]
+    if is_regular(customers[visit.customer], day) {
+      regular_visit_stays(customers, diary, visit.customer, day)
+    }
+
+    sum_differs_at(
+      range_list(0, customers.size),
+      visit.customer,
+      at => share_after(queue[..count], customers, diary, at, day),
+      at => share_after(queue[..count - 1], customers, diary, at, day),
+    )
+  }
+}
+
+// The visits that go before one in the rules are the regular ones, and those before it in the
+// queue.
+proof fn queue_is_in_turn(
+  queue: [Waiting],
+  place: Int,
+  other: Size,
+  customers: [Customer],
+  diary: Diary,
+  day: Day,
+) {
+  require is_queue(queue, customers, diary, day, joined: customers.size), is_in_turn(queue)
+  require 0 <= place < queue.size, other < customers.size, diary.limit is not none
+  require not is_regular(customers[queue[place].customer], day),
+    is_visited(customers, diary, other, day)
+  claim goes_before(customers, other, queue[place].customer, day)
+    == (is_regular(customers[other], day)
+      or any visit in queue[..place] { visit.customer == other })
+
+  if not is_regular(customers[other], day) {
+    moved_only_if_queued(customers, diary, other, day)
+    if queue.find_where(visit => visit.customer == other) is some(found) {
+      prove goes_before(customers, other, queue[place].customer, day) == (found < place)
+    }
+  }
+}
+
+proof fn visited_if_it_fits(
+  queue: [Waiting],
+  place: Int,
+  customers: [Customer],
+  diary: Diary,
+  day: Day,
+) {
+  require is_queue(queue, customers, diary, day, joined: customers.size), is_in_turn(queue)
+  require 0 <= place < queue.size, diary.limit is not none
+
+  spec at = queue[place].customer
+  claim is_visited(customers, diary, at, day)
+    == (suits(customers[at], diary, day)
+      and diary.limit is some(limit)
+      and regular_minutes(customers, diary, day, customers.size)
+          + moved_minutes(queue[..place], customers, diary, day)
+          + queue[place].minutes
+        <= limit)
+
+  if not is_regular(customers[at], day) {
+    tried_visits_add_up(queue, place, customers, diary, day)
+    prove every other in 0..customers.size {
+      if is_visited(customers, diary, other, day) {
+        goes_before(customers, other, at, day)
+          == (is_regular(customers[other], day)
+            or any visit in queue[..place] { visit.customer == other })
+      }
+    } by {
+      queue_is_in_turn(queue, place, other, customers, diary, day)
+    }
+
+    minutes_before_add_up(customers, diary, at, day, customers.size)
+    prove minutes_before(customers, diary, at, day, customers.size)
+      == minutes_after(queue[..place], customers, diary, day)
+  }
+}
+
+proof fn waits_overnight(customers: [Customer], diary: Diary, at: Size, day: Day, tomorrow: Day) {
+  require at < customers.size, tomorrow == day + 1
+
+  spec due = last_due(customers[at], day)
+  claim is_queued(customers, diary, at, tomorrow, 0)
+    == (is_queued(customers, diary, at, day, customers.size)
+      and not is_visited(customers, diary, at, day)
+      and tomorrow < due + 7 * customers[at].weeks)
+  claim if is_queued(customers, diary, at, tomorrow, 0) { last_due(customers[at], tomorrow) == due }
+
+  spec customer = customers[at]
+  if is_regular(customer, day) { last_due_is(customer, day, day) }
+  if is_regular(customer, tomorrow) { last_due_is(customer, tomorrow, tomorrow) }
+  if day >= customer.start and tomorrow < due + 7 * customer.weeks {
+    last_due_is(customer, due, tomorrow)
+  }
+
+  if day >= customer.start and tomorrow == due + 7 * customer.weeks {
+    prove is_regular(customer, tomorrow)
+  }
+}
+
+proof fn queue_carries_over(
+  tried: [Waiting],
+  left: [Waiting],
+  queue: [Waiting],
+  customers: [Customer],
+  diary: Diary,
+  day: Day,
+  tomorrow: Day,
+) {
+  require is_queue(tried, customers, diary, day, joined: customers.size), tomorrow == day + 1
+  require left == tried.filter(visit => not is_visited(customers, diary, visit.customer, day))
+  require queue == left.filter(visit => tomorrow < visit.next_due)
+  claim is_queue(queue, customers, diary, tomorrow, joined: 0)
+
+  prove every visit in queue {
+    describes(visit, customers, tomorrow)
+      and is_queued(customers, diary, visit.customer, tomorrow, 0)
+  } by {
+    prove tried.has(visit)
+    waits_overnight(customers, diary, visit.customer, day, tomorrow)
+  }
+
+  prove every at in 0..customers.size {
+    if is_queued(customers, diary, at, tomorrow, 0) {
+      any visit in queue { visit.customer == at }
+    }
+  } by {
+    waits_overnight(customers, diary, at, day, tomorrow)
+    if tried.first_where(each => each.customer == at) is some(found) {
+      prove left.has(found)
+      prove queue.has(found)
+    }
+  }
+}
+
+proof fn moves_carry_over(
+  before: Moves,
+  after: Moves,
+  tried: [Waiting],
+  taken: [Waiting],
+  customers: [Customer],
+  diary: Diary,
+  period: Period,
+  day: Day,
+  tomorrow: Day,
+) {
+  require tomorrow == day + 1
+  require is_queue(tried, customers, diary, day, joined: customers.size), diary.limit is not none
+  require taken == tried.filter(visit => is_visited(customers, diary, visit.customer, day))
+  require are_recorded(before, after, taken, period, day)
+  require are_moves_before(day, before, customers, diary, period)
+  claim are_moves_before(tomorrow, after, customers, diary, period)
+
+  prove every at in 0..customers.size {
+    every due: Day {
+      if needs_a_move(customers[at], diary, due, period) {
+        is_move_before(tomorrow, after.get((at, due)), customers, diary, at, due)
+      }
+    }
+  } by {
+    prove is_move_before(day, before.get((at, due)), customers, diary, at, due)
+    if due <= day < due + 7 * customers[at].weeks {
+      last_due_is(customers[at], due, day)
+      if is_visited(customers, diary, at, day) {
+        if is_regular(customers[at], day) { last_due_is(customers[at], day, day) }
+        moved_only_if_queued(customers, diary, at, day)
+        if tried.first_where(each => each.customer == at) is some(found) { prove taken.has(found) }
+        prove after.get((at, due)) == day
+      } else {
+        prove after.get((at, due)) == before.get((at, due))
+      }
+    } else {
+      prove after.get((at, due)) == before.get((at, due))
+    }
+  }
+}
+
+proof fn moves_are_complete(
+  moves: Moves,
+  queue: [Waiting],
+  customers: [Customer],
+  diary: Diary,
+  period: Period,
+  day: Day,
+) {
+  require is_queue(queue, customers, diary, day, joined: 0), diary.limit is not none
+  require are_moves_before(day, moves, customers, diary, period)
+  require period.last < day, every visit in queue { period.last < visit.due }
+  claim are_right_moves(moves, customers, diary, period)
+
+  prove every at in 0..customers.size {
+    every due: Day {
+      if needs_a_move(customers[at], diary, due, period) {
+        is_right_day(customers, diary, at, due, moves.get((at, due)))
+      }
+    }
+  } by {
+    prove is_move_before(day, moves.get((at, due)), customers, diary, at, due)
+    if moves.get((at, due)) is none and day < due + 7 * customers[at].weeks {
+      last_due_is(customers[at], due, day)
+      if is_regular(customers[at], day) { last_due_is(customers[at], day, day) }
+      prove not is_queued(customers, diary, at, day, 0)
+      prove not is_movable(customers[at], diary)
+      prove every later in day..due + 7 * customers[at].weeks {
+        not can_go(customers, diary, at, later)
+      } by {
+        last_due_is(customers[at], due, later)
+        if is_regular(customers[at], later) { last_due_is(customers[at], later, later) }
+        if can_go(customers, diary, at, later) {
+          only_movable_visits_move(customers, diary, at, later)
+        }
+      }
+    }
+  }
+}
