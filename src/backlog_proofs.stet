@@ -432,3 +432,66 @@ proof fn moves_are_complete(
     }
   }
 }
+
+// A day ends with at least the minutes that it had at anyone's turn.
+pub proof fn days_only_fill(customers: [Customer], diary: Diary, at: Size, day: Day, count: Size) {
+  require at < customers.size, count <= customers.size
+  decreases count
+  claim minutes_before(customers, diary, at, day, count)
+    <= day_minutes(customers, diary, day, count)
+
+  if count > 0 { days_only_fill(customers, diary, at, day, count - 1) }
+}
+
+// A day that has a moved visit is within the limit, since the last one that it took did fit.
+pub proof fn moves_fit(customers: [Customer], diary: Diary, at: Size, day: Day, limit: Minutes) {
+  require diary.limit == limit, at < customers.size
+  require is_visited(customers, diary, at, day), not is_regular(customers[at], day)
+  claim day_minutes(customers, diary, day, customers.size) <= limit
+
+  spec last = last_taken(customers, diary, at, day, customers.size)
+  last_turn_ends_the_day(customers, diary, last, day, customers.size)
+  prove can_go(customers, diary, last, day)
+}
+
+// The last of the first `count` customers to go on the day's round, or `at` if they're later.
+spec fn last_taken(customers: [Customer], diary: Diary, at: Int, day: Day, count: Int) -> Int {
+  require is_visited(customers, diary, at, day)
+  claim is_visited(customers, diary, result, day) and not goes_before(customers, result, at, day)
+  claim every other in 0..count {
+    if is_visited(customers, diary, other, day) { not goes_before(customers, result, other, day) }
+  }
+
+  if count <= 0 { return at }
+
+  last = last_taken(customers, diary, at, day, count - 1)
+  if is_visited(customers, diary, count - 1, day) and goes_before(customers, last, count - 1, day) {
+    count - 1
+  } else {
+    last
+  }
+}
+
+proof fn last_turn_ends_the_day(
+  customers: [Customer],
+  diary: Diary,
+  last: Int,
+  day: Day,
+  count: Size,
+) {
+  require 0 <= last < customers.size,
+    count <= customers.size,
+    is_visited(customers, diary, last, day)
+  require every other in 0..count {
+    if is_visited(customers, diary, other, day) { not goes_before(customers, last, other, day) }
+  }
+
+  decreases count
+  claim day_minutes(customers, diary, day, count)
+    == minutes_before(customers, diary, last, day, count)
+      + if last < count { minutes_of(customers[last]) } else { 0 }
+
+  if count > 0 {
+    last_turn_ends_the_day(customers, diary, last, day, count - 1)
+  }
+}

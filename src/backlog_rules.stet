@@ -42,7 +42,13 @@ pub spec fn is_visited(customers: [Customer], diary: Diary, at: Int, day: Day) -
 }
 
 // The minutes that the first `count` customers have on the day when this one's turn comes.
-spec fn minutes_before(customers: [Customer], diary: Diary, at: Int, day: Day, count: Int) -> Int {
+pub spec fn minutes_before(
+  customers: [Customer],
+  diary: Diary,
+  at: Int,
+  day: Day,
+  count: Int,
+) -> Int {
   require 0 <= at < customers.size, count <= customers.size
   decreases (day - first_day, urgency(customers, at, day), seniority(customers, at, day), at, count)
   claim result >= 0
@@ -91,3 +97,12 @@ pub spec fn last_due(customer: Customer, day: Day) -> Day {
 
 // With a limit, a customers' file that leaves out anyone's minutes is refused.
 pub spec fn minutes_of(customer: Customer) -> Int { customer.minutes else 0 }
+
+// The minutes that the first `count` customers have on the day when it ends.
+pub spec fn day_minutes(customers: [Customer], diary: Diary, day: Day, count: Int) -> Int {
+  if count <= 0 { return 0 }
+
+  at = count - 1
+  day_minutes(customers, diary, day, at)
+    + if is_visited(customers, diary, at, day) { minutes_of(customers[at]) } else { 0 }
+}

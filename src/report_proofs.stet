@@ -35,6 +35,18 @@ pub proof fn sections_keep_the_order(customers: [Customer], diary: Diary, period
   claim every section: Section { schedule.is_in_order(listed(planned, section, period)) }
 }
 
+// The total in a day's heading is the one that schedule_proofs.stet compares with the limit.
+pub proof fn headings_show_the_total(
+  planned: [Visit],
+  customers: [Customer],
+  period: Period,
+  day: Day,
+) {
+  require day <= period.last
+  claim round_minutes(listed(planned, :round(day), period), customers)
+    == schedule.minutes_on(day, planned, customers)
+}
+
 // A calendar settles a visit just if it covers the day when that's made, or its regular date if
 // it's missed. So calendars that follow each other without a gap settle it exactly once.
 pub proof fn one_date_settles_a_visit(

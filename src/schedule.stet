@@ -1,7 +1,9 @@
 // The rules for when a visit takes place.
 import time { DayNumber }
-import ./backlog { Moves, can_go }
+import ./backlog { Moves, can_go, minutes_of }
 import ./days { Day, Weekdays, weekday_of }
+
+part schedule_proofs
 
 // The longest cycle is as long as the calendar, which runs from the year 0 to 9999.
 pub const max_weeks = 521_775

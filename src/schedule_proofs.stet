@@ -1,0 +1,167 @@
+// What the cleaner can rely on when there's a day limit.
+part of schedule
+
+// No moved visit is on a day that's over the limit.
+pub proof fn no_move_overfills_a_day(
+  customers: [Customer],
+  diary: Diary,
+  period: Period,
+  limit: Minutes,
+  day: Day,
+) {
+  require diary.limit == limit, period.first <= day <= period.last
+  claim if plan(customers, diary, period) returns visits {
+    every visit in visits {
+      if visit.day == day and day != visit.due { minutes_on(day, visits, customers) <= limit }
+    }
+  }
+
+  if plan(customers, diary, period) returns visits {
+    prove every visit in visits {
+      if visit.day == day and day != visit.due { minutes_on(day, visits, customers) <= limit }
+    } by {
+      spec customer = customers[visit.customer]
+      prove is_owed(customers, diary, visit.customer, visit.due, period)
+      backlog.last_due_is(customer, visit.due, day)
+      if is_regular(customer, day) { backlog.last_due_is(customer, day, day) }
+      prove backlog.is_visited(customers, diary, visit.customer, day)
+      round_adds_up(visits, customers, diary, period, day, customers.size)
+      backlog.moves_fit(customers, diary, visit.customer, day, limit)
+    }
+  }
+}
+
+// No visit waits through a day that suits it and ends with room for it.
+pub proof fn no_room_is_wasted(
+  customers: [Customer],
+  diary: Diary,
+  period: Period,
+  limit: Minutes,
+  day: Day,
+) {
+  require diary.limit == limit, period.first <= day <= period.last
+  claim if plan(customers, diary, period) returns visits {
+    every visit in visits {
+      if waits_through(day, visit, customers[visit.customer])
+          and suits(customers[visit.customer], diary, day) {
+        minutes_on(day, visits, customers) + minutes_of(customers[visit.customer]) > limit
+      }
+    }
+  }
+
+  if plan(customers, diary, period) returns visits {
+    round_adds_up(visits, customers, diary, period, day, customers.size)
+    prove every visit in visits {
+      if waits_through(day, visit, customers[visit.customer])
+          and suits(customers[visit.customer], diary, day) {
+        minutes_on(day, visits, customers) + minutes_of(customers[visit.customer]) > limit
+      }
+    } by {
+      prove not can_go(customers, diary, visit.customer, day)
+      backlog.days_only_fill(customers, diary, visit.customer, day, customers.size)
+    }
+  }
+}
+
+// The plan has a customer on a day's round once if the rules do, and otherwise not at all.
+proof fn round_has_the_visited(
+  visits: [Visit],
+  customers: [Customer],
+  diary: Diary,
+  period: Period,
+  position: Size,
+  day: Day,
+) {
+  require is_plan(visits, customers, diary, period),
+    period.first <= day <= period.last,
+    position < customers.size
+  claim visits.count(visit => visit.customer == position and visit.day == day)
+    == if backlog.is_visited(customers, diary, position, day) { 1 } else { 0 }
+
+  spec due = backlog.last_due(customers[position], day)
+  spec is_visited = backlog.is_visited(customers, diary, position, day)
+  prove every visit in visits {
+    if visit.customer == position and visit.day == day { visit.due == due and is_visited }
+  } by {
+    prove is_owed(customers, diary, position, visit.due, period)
+    backlog.last_due_is(customers[position], visit.due, day)
+  }
+
+  if is_visited {
+    prove is_owed(customers, diary, position, due, period)
+    prove every visit in visits {
+      if visit.customer == position and visit.due == due { visit.day == day }
+    }
+
+    prove visits.count(visit => visit.customer == position and visit.due == due) == 1
+  }
+}
+
+proof fn round_adds_up(
+  visits: [Visit],
+  customers: [Customer],
+  diary: Diary,
+  period: Period,
+  day: Day,
+  count: Size,
+) {
+  require is_plan(visits, customers, diary, period),
+    period.first <= day <= period.last,
+    count <= customers.size
+  decreases count
+  claim minutes_on(day, visits, customers[..count])
+    == backlog.day_minutes(customers, diary, day, count)
+
+  if count > 0 {
+    round_adds_up(visits, customers, diary, period, day, count - 1)
+    round_has_the_visited(visits, customers, diary, period, count - 1, day)
+    one_more_customer(visits, customers, day, count - 1)
+  }
+}
+
+proof fn one_more_customer(visits: [Visit], customers: [Customer], day: Day, position: Size) {
+  require position < customers.size
+
+  spec times = visits.count(visit => visit.customer == position and visit.day == day)
+
+  require times <= 1
+  decreases visits.size
+
+  claim minutes_on(day, visits, customers[..position + 1])
+    == minutes_on(day, visits, customers[..position])
+      + if times == 1 { minutes_of(customers[position]) } else { 0 }
+
+  if visits.size > 0 {
+    one_more_customer(visits[..visits.size - 1], customers, day, position)
+  }
+}
+
+// This repeats the first two claims of `plan`.
+spec fn is_plan(visits: [Visit], customers: [Customer], diary: Diary, period: Period) -> Bool {
+  (every visit in visits {
+    visit.customer < customers.size
+      and is_right_day(customers, diary, visit.customer, visit.due, visit.day)
+  })
+    and every position in 0..customers.size {
+      every due: Day {
+        visits.count(visit => visit.customer == position and visit.due == due)
+          == if is_owed(customers, diary, position, due, period) { 1 } else { 0 }
+      }
+    }
+}
+
+// The total of the day's round.
+pub spec fn minutes_on(day: Day, visits: [Visit], customers: [Customer]) -> Int {
+  visits.sum(visit => {
+    if visit.day == day and customers.get(visit.customer) is some(customer) {
+      minutes_of(customer)
+    } else {
+      0
+    }
+  })
+}
+
+// The visit is due by this day, and is still owed when the day ends.
+spec fn waits_through(day: Day, visit: Visit, customer: Customer) -> Bool {
+  visit.due <= day < (visit.day else (visit.due + 7 * customer.weeks))
+}
