@@ -495,3 +495,59 @@ proof fn last_turn_ends_the_day(
     last_turn_ends_the_day(customers, diary, last, day, count - 1)
   }
 }
+
+// What a day can take doesn't depend on later rain. This and the next lemma follow the rules' own
+// recursion.
+pub proof fn later_rain_is_ignored(
+  customers: [Customer],
+  one: Diary,
+  other: Diary,
+  end: Day,
+  at: Int,
+  day: Day,
+) {
+  require agree_before(end, one, other), day < end, 0 <= at < customers.size
+  decreases (
+    day - first_day,
+    urgency(customers, at, day),
+    seniority(customers, at, day),
+    at,
+    customers.size + 1,
+  )
+  claim can_go(customers, one, at, day) == can_go(customers, other, at, day)
+
+  turns_ignore_later_rain(customers, one, other, end, at, day, customers.size)
+}
+
+proof fn turns_ignore_later_rain(
+  customers: [Customer],
+  one: Diary,
+  other: Diary,
+  end: Day,
+  at: Int,
+  day: Day,
+  count: Int,
+) {
+  require agree_before(end, one, other),
+    day < end,
+    0 <= at < customers.size,
+    0 <= count <= customers.size
+  decreases (day - first_day, urgency(customers, at, day), seniority(customers, at, day), at, count)
+  claim minutes_before(customers, one, at, day, count)
+    == minutes_before(customers, other, at, day, count)
+
+  if count > 0 {
+    spec rival = count - 1
+    turns_ignore_later_rain(customers, one, other, end, at, day, rival)
+    if goes_before(customers, rival, at, day) {
+      prove every earlier in last_due(customers[rival], day)..day {
+        can_go(customers, one, rival, earlier) == can_go(customers, other, rival, earlier)
+      } by {
+        later_rain_is_ignored(customers, one, other, end, rival, earlier)
+      }
+
+      later_rain_is_ignored(customers, one, other, end, rival, day)
+      prove is_visited(customers, one, rival, day) == is_visited(customers, other, rival, day)
+    }
+  }
+}

@@ -106,3 +106,10 @@ pub spec fn day_minutes(customers: [Customer], diary: Diary, day: Day, count: In
   day_minutes(customers, diary, day, at)
     + if is_visited(customers, diary, at, day) { minutes_of(customers[at]) } else { 0 }
 }
+
+// The two diaries differ in nothing but the rain from `end` on.
+pub spec fn agree_before(end: Day, one: Diary, other: Diary) -> Bool {
+  one.working == other.working and one.limit == other.limit and every day: Day {
+    if day < end { one.rain.has(day) == other.rain.has(day) }
+  }
+}

@@ -1,4 +1,4 @@
-// What the cleaner can rely on when there's a day limit.
+// What the cleaner can rely on when visits compete for room.
 part of schedule
 
 // No moved visit is on a day that's over the limit.
@@ -59,6 +59,44 @@ pub proof fn no_room_is_wasted(
     } by {
       prove not can_go(customers, diary, visit.customer, day)
       backlog.days_only_fill(customers, diary, visit.customer, day, customers.size)
+    }
+  }
+}
+
+// Adding or removing wet dates never changes the round of a day before the first of them, with or
+// without a limit. The two diaries can be swapped, so neither plan has a visit that the other
+// lacks.
+pub proof fn rain_never_changes_the_past(
+  customers: [Customer],
+  one: Diary,
+  other: Diary,
+  period: Period,
+  changed: Day,
+) {
+  require backlog.agree_before(changed, one, other)
+  claim if plan(customers, one, period) returns visits
+      and plan(customers, other, period) returns others {
+    every visit in visits {
+      if visit.day is some(day) and day < changed { others.has(visit) }
+    }
+  }
+
+  if plan(customers, one, period) returns visits and plan(customers, other, period) returns others {
+    prove every visit in visits {
+      if visit.day is some(day) and day < changed { others.has(visit) }
+    } by {
+      prove is_owed(customers, one, visit.customer, visit.due, period)
+      prove every earlier in visit.due..changed {
+        can_go(customers, one, visit.customer, earlier)
+          == can_go(customers, other, visit.customer, earlier)
+      } by {
+        backlog.later_rain_is_ignored(customers, one, other, changed, visit.customer, earlier)
+      }
+
+      // So the other plan has this visit too, and on the same day.
+      prove is_right_day(customers, other, visit.customer, visit.due, visit.day)
+      prove is_owed(customers, other, visit.customer, visit.due, period)
+      prove others.count(each => each.customer == visit.customer and each.due == visit.due) == 1
     }
   }
 }
