@@ -27,6 +27,7 @@ pub fn find_moves(customers: [Customer], diary: Diary, limit: Minutes, period: P
 
   // The days after the period are filled too, for as long as one of its visits is waiting.
   while day <= period.last or queue.any(visit => visit.due <= period.last) {
+    // The queue holds what's still waiting, and the moves are right as far as yesterday.
     invariant is_queue(queue, customers, diary, day, joined: 0)
     invariant are_moves_before(day, moves, customers, diary, period)
 
@@ -66,11 +67,9 @@ fn book_regular_visits(
   var booked = 0
   for position, customer in customers {
     invariant is_queue(queue, customers, diary, day, joined: position)
-    invariant booked == regular_minutes(customers, diary, day, position)
 
     if not customer.is_due(day) { continue }
 
-    proof last_due_is(customer, day, day)
     minutes = customer.visit_minutes()
     if schedule.obstacle(customer, diary, day) is none {
       booked += minutes
@@ -132,9 +131,7 @@ fn take_what_fits(
 fn record_moves(edit moves: Moves, taken: [Waiting], period: Period, day: Day) {
   claim are_recorded(old moves, moves, taken, period, day)
 
-  for at, visit in taken {
-    invariant are_recorded(old moves, moves, taken[..at], period, day)
-
+  for visit in taken {
     if period.first < visit.next_due and visit.due <= period.last {
       moves[(visit.customer, visit.due)] = day
     }

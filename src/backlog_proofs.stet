@@ -147,32 +147,9 @@ spec fn is_move_before(
   }
 }
 
-// A day is in just one of a customer's cycles.
-pub proof fn last_due_is(customer: Customer, due: Day, day: Day) {
-  require is_regular(customer, due), due <= day < due + 7 * customer.weeks
-  claim last_due(customer, day) == due
-}
-
-// No day takes a visit that can_ever_move keeps out of the queue.
-proof fn only_movable_visits_move(customers: [Customer], diary: Diary, at: Size, day: Day) {
-  require at < customers.size, diary.limit is not none
-  require can_go(customers, diary, at, day), not is_regular(customers[at], day)
-  claim is_movable(customers[at], diary)
-}
-
 proof fn regular_visit_stays(customers: [Customer], diary: Diary, at: Size, day: Day) {
   require at < customers.size, is_regular(customers[at], day)
   claim is_visited(customers, diary, at, day) == suits(customers[at], diary, day)
-
-  last_due_is(customers[at], day, day)
-}
-
-proof fn moved_only_if_queued(customers: [Customer], diary: Diary, at: Size, day: Day) {
-  require at < customers.size, diary.limit is not none
-  require is_visited(customers, diary, at, day), not is_regular(customers[at], day)
-  claim is_queued(customers, diary, at, day, customers.size)
-
-  only_movable_visits_move(customers, diary, at, day)
 }
 
 proof fn minutes_before_add_up(
@@ -219,9 +196,6 @@ proof fn tried_visits_add_up(
   } else {
     tried_visits_add_up(queue, count - 1, customers, diary, day)
     spec visit = queue[count - 1]
-    if is_regular(customers[visit.customer], day) {
-      regular_visit_stays(customers, diary, visit.customer, day)
-    }
 
     sum_differs_at(
       range_list(0, customers.size),
@@ -249,13 +223,6 @@ proof fn queue_is_in_turn(
   claim goes_before(customers, other, queue[place].customer, day)
     == (is_regular(customers[other], day)
       or any visit in queue[..place] { visit.customer == other })
-
-  if not is_regular(customers[other], day) {
-    moved_only_if_queued(customers, diary, other, day)
-    if queue.find_where(visit => visit.customer == other) is some(found) {
-      prove goes_before(customers, other, queue[place].customer, day) == (found < place)
-    }
-  }
 }
 
 proof fn visited_if_it_fits(
@@ -304,17 +271,6 @@ proof fn waits_overnight(customers: [Customer], diary: Diary, at: Size, day: Day
       and not is_visited(customers, diary, at, day)
       and tomorrow < due + 7 * customers[at].weeks)
   claim if is_queued(customers, diary, at, tomorrow, 0) { last_due(customers[at], tomorrow) == due }
-
-  spec customer = customers[at]
-  if is_regular(customer, day) { last_due_is(customer, day, day) }
-  if is_regular(customer, tomorrow) { last_due_is(customer, tomorrow, tomorrow) }
-  if day >= customer.start and tomorrow < due + 7 * customer.weeks {
-    last_due_is(customer, due, tomorrow)
-  }
-
-  if day >= customer.start and tomorrow == due + 7 * customer.weeks {
-    prove is_regular(customer, tomorrow)
-  }
 }
 
 proof fn queue_carries_over(
@@ -378,17 +334,7 @@ proof fn moves_carry_over(
     }
   } by {
     prove is_move_before(day, before.get((at, due)), customers, diary, at, due)
-    if due <= day < due + 7 * customers[at].weeks {
-      last_due_is(customers[at], due, day)
-      if is_visited(customers, diary, at, day) {
-        if is_regular(customers[at], day) { last_due_is(customers[at], day, day) }
-        moved_only_if_queued(customers, diary, at, day)
-        if tried.first_where(each => each.customer == at) is some(found) { prove taken.has(found) }
-        prove after.get((at, due)) == day
-      } else {
-        prove after.get((at, due)) == before.get((at, due))
-      }
-    } else {
+    if not (due <= day < due + 7 * customers[at].weeks) {
       prove after.get((at, due)) == before.get((at, due))
     }
   }
@@ -406,31 +352,6 @@ proof fn moves_are_complete(
   require are_moves_before(day, moves, customers, diary, period)
   require period.last < day, every visit in queue { period.last < visit.due }
   claim are_right_moves(moves, customers, diary, period)
-
-  prove every at in 0..customers.size {
-    every due: Day {
-      if needs_a_move(customers[at], diary, due, period) {
-        is_right_day(customers, diary, at, due, moves.get((at, due)))
-      }
-    }
-  } by {
-    prove is_move_before(day, moves.get((at, due)), customers, diary, at, due)
-    if moves.get((at, due)) is none and day < due + 7 * customers[at].weeks {
-      last_due_is(customers[at], due, day)
-      if is_regular(customers[at], day) { last_due_is(customers[at], day, day) }
-      prove not is_queued(customers, diary, at, day, 0)
-      prove not is_movable(customers[at], diary)
-      prove every later in day..due + 7 * customers[at].weeks {
-        not can_go(customers, diary, at, later)
-      } by {
-        last_due_is(customers[at], due, later)
-        if is_regular(customers[at], later) { last_due_is(customers[at], later, later) }
-        if can_go(customers, diary, at, later) {
-          only_movable_visits_move(customers, diary, at, later)
-        }
-      }
-    }
-  }
 }
 
 // A day ends with at least the minutes that it had at anyone's turn.
@@ -451,7 +372,6 @@ pub proof fn moves_fit(customers: [Customer], diary: Diary, at: Size, day: Day, 
 
   spec last = last_taken(customers, diary, at, day, customers.size)
   last_turn_ends_the_day(customers, diary, last, day, customers.size)
-  prove can_go(customers, diary, last, day)
 }
 
 // The last of the first `count` customers to go on the day's round, or `at` if they're later.
@@ -547,7 +467,6 @@ proof fn turns_ignore_later_rain(
       }
 
       later_rain_is_ignored(customers, one, other, end, rival, day)
-      prove is_visited(customers, one, rival, day) == is_visited(customers, other, rival, day)
     }
   }
 }

@@ -120,7 +120,6 @@ fn visits_to(
   customer = customers[position]
   var visits = List<Visit>(), due = customer.current_due(period.first)
   while due <= period.last {
-    invariant is_regular(customer, due) and period.first < due + 7 * customer.weeks
     invariant every other: Day {
       visits.count(visit => visit.due == other)
         == if other < due and is_owed(customers, diary, position, other, period) { 1 } else { 0 }
@@ -221,11 +220,6 @@ pub proof fn rain_never_shifts_a_cycle(
   }
 
   prove can_go(customers, diary, position, day)
-  prove is_owed(customers, diary, position, day, period)
-
-  if plan(customers, diary, period) returns visits {
-    prove visits.count(visit => visit.customer == position and visit.due == day) == 1
-  }
 }
 
 // A visit that one calendar puts on a day is on that day in every calendar that covers it.

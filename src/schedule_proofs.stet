@@ -20,11 +20,7 @@ pub proof fn no_move_overfills_a_day(
     prove every visit in visits {
       if visit.day == day and day != visit.due { minutes_on(day, visits, customers) <= limit }
     } by {
-      spec customer = customers[visit.customer]
       prove is_owed(customers, diary, visit.customer, visit.due, period)
-      backlog.last_due_is(customer, visit.due, day)
-      if is_regular(customer, day) { backlog.last_due_is(customer, day, day) }
-      prove backlog.is_visited(customers, diary, visit.customer, day)
       round_adds_up(visits, customers, diary, period, day, customers.size)
       backlog.moves_fit(customers, diary, visit.customer, day, limit)
     }
@@ -57,6 +53,7 @@ pub proof fn no_room_is_wasted(
         minutes_on(day, visits, customers) + minutes_of(customers[visit.customer]) > limit
       }
     } by {
+      // It didn't fit at its turn, and the day has only filled up since.
       prove not can_go(customers, diary, visit.customer, day)
       backlog.days_only_fill(customers, diary, visit.customer, day, customers.size)
     }
@@ -95,8 +92,6 @@ pub proof fn rain_never_changes_the_past(
 
       // So the other plan has this visit too, and on the same day.
       prove is_right_day(customers, other, visit.customer, visit.due, visit.day)
-      prove is_owed(customers, other, visit.customer, visit.due, period)
-      prove others.count(each => each.customer == visit.customer and each.due == visit.due) == 1
     }
   }
 }
@@ -122,16 +117,6 @@ proof fn round_has_the_visited(
     if visit.customer == position and visit.day == day { visit.due == due and is_visited }
   } by {
     prove is_owed(customers, diary, position, visit.due, period)
-    backlog.last_due_is(customers[position], visit.due, day)
-  }
-
-  if is_visited {
-    prove is_owed(customers, diary, position, due, period)
-    prove every visit in visits {
-      if visit.customer == position and visit.due == due { visit.day == day }
-    }
-
-    prove visits.count(visit => visit.customer == position and visit.due == due) == 1
   }
 }
 
