@@ -62,6 +62,8 @@ fn found_no_room(visit: Visit, customer: Customer, diary: Diary) -> Bool {
   claim result == was_turned_away(visit, customer, diary)
 
   if diary.limit is none { return false }
+  if not customer.access.has_any(diary.working) { return false }  // This saves searching its cycle.
+
   first = schedule.first_suitable_day(customer, diary, visit.due) else return false
   day = visit.day else return true
   first < day

@@ -8,12 +8,12 @@ expect_count() {
 }
 
 # Everyone is due on Saturdays, so each visit waits, and there's room for only 1,800 in a week. The
-# last two can never be visited, and aren't due again for 10,000 years.
+# others can never be visited, and aren't due again for 10,000 years.
 awk 'BEGIN {
   print "name,start,weeks,access,minutes"
   for (i = 0; i < 2000; i++) print "Customer " i ",2007-01-06,1,any,1"
   print "Too long,2027-01-04,521775,tue,361"
-  print "Never open,2027-01-04,521775,sun,1"
+  for (i = 0; i < 1000; i++) print "Never open " i ",2027-01-04,521775,sun,1"
 }' > customers
 : > rain
 
@@ -28,7 +28,7 @@ expect_count 'moved from Sat 2027-01-02 (day off)$' 360
 expect_count 'moved from Sat 2027-01-02 (day off, then no room)$' 1440
 expect_count '(day off, then no room), no suitable day before Sat 2027-01-09$' 200
 expect_count '^  Too long - due Mon 2027-01-04 (no access, then no room)' 1
-expect_count '^  Never open - due Mon 2027-01-04 (no access), no suitable day' 1
+expect_count '^  Never open .* - due Mon 2027-01-04 (no access), no suitable day' 1000
 
 # The whole calendar, with a visit that's crowded out for the longest cycle after that.
 cat > customers <<'END'
