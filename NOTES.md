@@ -1,7 +1,7 @@
 # Notes
 
 ## Open questions
-None.
+- **Do you give one-off jobs a cycle of centuries?** With a limit, a visit that could fit on an empty day but never finds room is followed to its next regular date. With 2,000 customers that takes about 1.5 seconds for 9,999 weeks, and over a minute for the longest cycle, which misses your "second or two". The answer is still exact. Giving up after some years would be quick, but could report a visit as missed that your rules would place.
 
 ## Rules that must always hold
 1. No visit vanishes: each is on a day's round, or I'm told that it's moved past the period or missed.

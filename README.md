@@ -3,7 +3,7 @@
 Prints a window cleaner's round for each day of a period. A rained-off visit moves to the earliest
 later day that's dry, is a working day and allows access, and its original date is shown beside it.
 The customer's cycle never shifts. If no day suits before the next regular one, the visit is
-reported as missed.
+reported as missed. With a limit on a day's work, moved visits are spread over the days with room.
 
 ## Running it
 
@@ -41,6 +41,36 @@ The exit code is 0 if the calendar was printed, even with missed visits, 2 for a
 command or a file, and 3 if the calendar couldn't be written. A reader that stops early, such as
 `head`, ends the command quietly with 141.
 
+## Limiting a day's work
+
+Add `--day-limit MINUTES`, a whole number from 1 to 1440, and give the customers' file a `minutes`
+column. A day *suits* a visit if it's dry, is a working day and allows access. The days are filled
+in date order, from the earliest start, whatever period you ask for:
+
+1. A visit whose regular date suits stays there, even if the day goes over the limit.
+2. Any other visit waits. After a day's regular visits are counted, the waiting visits that it suits
+   are tried one at a time. The one whose next regular date is soonest goes first. Ties go to the
+   earlier original date, and then to the order of the customers' file.
+3. A visit is put on the day if the total would then be at most the limit. Otherwise it goes on
+   waiting, and those after it are still tried. One that's longer than the limit can't be moved.
+4. A visit that's still waiting when the next falls due is missed.
+
+A day with visits shows its total and any excess, and a visit that was ever tried and didn't fit
+says so:
+
+    Wed 2027-01-06: 330 of 360 minutes
+      Ash - moved from Mon 2027-01-04 (rain, then no room)
+      ...
+    Thu 2027-01-07: 400 of 360 minutes, 40 over
+
+**A changed limit, like a changed customer, is applied to past days too, and can change what's still
+owed.** The command keeps no record of the visits that you really made.
+
+A week's calendar for 2,000 customers with twenty years behind them takes about 0.2 seconds. The
+days after the period are filled too, at the same rate, until its visits are made or missed. So
+don't give a one-off job a cycle of centuries: if it could fit on an empty day but never finds room,
+it's followed to its next regular date, which for the longest cycle takes over a minute.
+
 ## The files
 
 Both are UTF-8 text, and dates are written as YYYY-MM-DD.
@@ -54,34 +84,53 @@ Each customer is on one line, so no cell may have a line break, even inside quot
 | start | The first regular date. |
 | weeks | The cycle, in whole weeks: 1 for weekly, 4 for every four weeks. |
 | access | `any`, or the weekdays when the property can be entered, as in `mon-wed fri`. |
+| minutes | How long a visit takes, as a whole number from 1 to 1440. Without `--day-limit`, this column isn't needed and is ignored. |
 
 **Rain** has one date on each line, in any order, and may be empty. `#` starts a comment. A date
 that isn't listed counts as dry, so keep old dates in the file: they decide what's still owed.
+
+## Things to watch for
+
+- **A cell of several lines is refused,** even in an ignored column, since two stray quotes could
+  otherwise hide a customer. Put an address on one line, or leave its column out.
+- **A date in a comment is ignored.** If the rain file ends in a comment with no line break,
+  `echo 2027-01-04 >> rain.txt` joins the date to that comment, and the day counts as dry.
+- **Names that only look alike are different customers.** "Ann Lee" with one space, two spaces or a
+  no-break space is three people, each with their own visits.
+- **The last of a repeated option counts.** `--work-days mon --work-days tue` makes Monday a day off.
 
 ## What's proved, and what's tested
 
 The proofs cover every run that finishes. They don't rule out running out of memory, and overflow
 and indexes that aren't proved safe are checked at run time.
 
-**The plan** (src/schedule.stet). These are proved of the list of visits for a period:
+**The plan** (src/schedule.stet, src/schedule_proofs.stet, src/backlog.stet). These are proved of
+the list of visits for a period, with or without a limit:
 
 - Each visit that's owed in the period is in it exactly once, and there are no others.
-- Each is on the earliest day that suits, from its regular date on, and is missed only if there's
-  none before the next regular date.
+- Without a limit, each is on the earliest day that suits, from its regular date on, and is missed
+  only if there's none before the next regular date. With one, each is just where the four rules
+  above put it, as src/backlog_rules.stet states them, even if that's after the period.
 - None is on a wet day, a day off or a day without access, and nobody has two on one day.
 - A regular date that suits always has its visit, whatever the weather did on other days.
 - A day's visits are the same in every period that includes it.
+- Adding or removing a wet date never changes which visits an earlier day has. That their lines read
+  the same is only tested.
+- With a limit, no day of the period that has a moved visit is over it, and no visit waits through
+  one that suits it and ends with room for it.
 
 **The printed calendar** (src/report.stet, src/report_proofs.stet, src/main.stet). These are proved:
 
 - The output is exactly the text that src/report_rules.stet describes, for the customers, rain,
-  working days and period that were read. Nothing is printed if a file is refused.
+  working days, limit and period that were read. Nothing is printed if a file is refused.
 - Each visit that's owed has exactly one line, under the right day or heading, and there are no
   others. One that's moved or missed shows its original date and the reason.
+- With a limit, a day's total is the sum of its visits' minutes, and a reason has ", then no room"
+  just if the visit waited through a day that suited it.
 - Under each heading, the customers are in the order in which they were read.
-- Given the same files and working days, two calendars that don't overlap never both have a visit on
-  a round or under the plain heading "Missed". The one that covers the day when it's made does have
-  it, or for a missed visit, the one that covers its regular date.
+- Given the same files, working days and limit, two calendars that don't overlap never both have a
+  visit on a round or under the plain heading "Missed". The one that covers the day when it's made
+  does have it, or for a missed visit, the one that covers its regular date.
 
 The wording of the three headings after the days, and the exit codes, are only tested. That includes
 noticing that printed text couldn't be written.
@@ -98,6 +147,7 @@ that. The spelling of the weekdays, and printing a later date, are only tested.
   below the header, and no row runs over two lines. No two names are identical, and none is empty.
 - Each row that's read gives the name, start and weeks in its cells, and the access days that its
   cell is read as. The customers are just those, unchanged and in the order in which they were read.
+- With a limit, each customer has the minutes in their cell. Without one, none are read.
 
 The rest is only tested: opening the files, splitting the rain file into lines, finding the columns,
 handing each row in turn to the code that reads it, reading lists of weekdays and the options, and
@@ -105,7 +155,8 @@ accepting a good customers' file. So is refusing names that differ only in case,
 other than LF and CR.
 
 **The tests** use examples, compare the whole output with a separate day-by-day model on generated
-inputs, and set two printed calendars side by side. They damage a sample of each file at every
-position, and compare what's read with a separate model. They also draw customers' files that are
-good, that have other columns, or that have several slips. Scripts run the built program on 20,000
-customers, on the whole of the years 0 to 9999, and with an output that can't be written.
+inputs, and set two printed calendars side by side, with and without a limit. They damage a sample
+of each file at every position, and compare what's read with a separate model. They also draw
+customers' files that are good, that have other columns, or that have several slips. Scripts run the
+built program on 20,000 customers, on the whole of the years 0 to 9999, with a limit on twenty years
+of 2,000 customers, and with an output that can't be written.
