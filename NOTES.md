@@ -1,22 +1,26 @@
 # Notes
 
 ## Open questions
-- **Do you give one-off jobs a cycle of centuries?** With a limit, a visit that could fit on an empty day but never finds room is followed to its next regular date. With 2,000 customers that takes about 1.5 seconds for 9,999 weeks, and over a minute for the longest cycle, which misses your "second or two". The answer is still exact. Giving up after some years would be quick, but could report a visit as missed that your rules would place.
+- **Is this how you want to hear of a leaver's last visit that can't be made by their end date?** It's reported as missed, in the usual words, with the day after the end date as the limit: "no suitable day before Tue 2027-01-12" for an end of Monday the 11th. A calendar that starts after the end date doesn't mention it, since nothing is owed by then.
+- **Is it all right that a leaver gets no priority for room?** With a limit, their last visit takes its turn by the date when the next would have been due, so it can be missed while someone who could have waited goes first. Trying it sooner would change rounds before the end date, which rule 11 forbids.
 
 ## Rules that must always hold
 1. No visit vanishes: each is on a day's round, or I'm told that it's moved past the period or missed.
 2. No visit appears twice, and nobody is on one day's round twice.
-3. I'm never sent out in the rain, on a day off, or to a property that I can't enter that day.
+3. I'm never sent out in the rain, on a day off, or to a property that I can't enter that day. Such a day doesn't suit, and nor does any after the customer's end date.
 4. A visit stays on its regular date if that suits, even if the day goes over my limit. Otherwise it moves to the earliest later day that suits and, if there's a limit, has room when its turn comes. It's missed only if there's none before the next regular date.
 5. Neither rain nor a limit ever shifts a customer's cycle.
 6. A day's round is the same whichever period I ask for.
 7. A mistake in my files is reported, and never skipped.
 8. No moved visit is on a day that's over the limit, and no visit waits through a day that suits it and ends with room for it.
 9. Adding or removing a wet date never changes the round of an earlier day.
+10. Nobody is on a day's round after their end date, and no visit falls due after it.
+11. Giving a customer an end date never changes the round of that day or of any earlier one, with or without a limit.
 
 ## Other rules
 - Names that differ only in case or in the spaces around them count as the same customer, and are refused. So is a name with a control character.
 - Headings may be in any case. Ignored columns may share one, but those that are read may not. `minutes` is read only if there's a limit.
+- An `end` cell that holds only spaces is blank, so that customer has no end date.
 - A blank access cell is refused, and isn't taken to mean any day.
 - Weekdays may be short or full English names, in any case. A range may run over the weekend, as in `sat-mon`.
 - A cycle is at most 521,775 weeks, which is the length of the calendar.
