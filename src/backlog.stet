@@ -8,8 +8,9 @@ part backlog_rules, backlog_proofs
 pub type Moves = Map<(Size, Day), Day>
 
 // A visit whose regular date didn't suit, and that hasn't been made or missed yet.
-data Waiting { customer: Size, due: Day, next_due: Day, minutes: Minutes }
+data Waiting { customer: Size, due: Day, next_due: Day, cutoff: Day, minutes: Minutes }
 
+// This ignores the cutoff, or giving a customer an end date could change the rounds before it.
 fn Waiting.is_ahead_of(self, other: Waiting) -> Bool {
   if @next_due != other.next_due { return @next_due < other.next_due }
   if @due != other.due { return @due < other.due }
@@ -42,7 +43,7 @@ pub fn find_moves(customers: [Customer], diary: Diary, limit: Minutes, period: P
       earlier_moves, moves, tried, taken, customers, diary, period, day, tomorrow,
     )
     spec left = queue
-    queue.retain(visit => tomorrow < visit.next_due)
+    queue.retain(visit => tomorrow < visit.cutoff)
     proof queue_carries_over(tried, left, queue, customers, diary, day, tomorrow)
     day = tomorrow
   }
@@ -74,8 +75,8 @@ fn book_regular_visits(
     if schedule.obstacle(customer, diary, day) is none {
       booked += minutes
     } else if can_ever_move(customer, diary, limit) {
-      next_due = customer.next_due(day)
-      queue.push(Waiting { customer: position, due: day, next_due, minutes })
+      (next_due, cutoff) = (customer.next_due(day), customer.cutoff(day))
+      queue.push(Waiting { customer: position, due: day, next_due, cutoff, minutes })
     }
   }
 

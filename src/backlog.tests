@@ -71,3 +71,15 @@ test "visits that fall due after the period compete for the days after it" {
 test "a visit that's longer than the limit, or that no day suits, is missed" {
   expect planned([client(4, 1, 61), client(4, 1, 10, "sun")], [4], 4) == "4>missed 4>missed"
 }
+
+fn leaving(customer: Customer, end: Int) -> Customer { Customer { ..customer, end: january(end) } }
+
+test "a leaver takes no room after their end date, for a regular visit or a waiting one" {
+  expect planned([leaving(client(5, 1, 60), 11), client(11, 1, 60)], [11], 12) == "11>12"
+  expect planned([leaving(client(4, 1, 60), 4), client(4, 1, 60)], [4], 4) == "4>missed 4>5"
+}
+
+test "a leaver keeps the turn that their next regular date would have given them" {
+  expect planned([client(4, 1, 60), leaving(client(4, 4, 60), 5)], [4], 4) == "4>5 4>missed"
+  expect planned([client(4, 4, 60), leaving(client(4, 1, 60), 5)], [4], 4) == "4>6 4>5"
+}

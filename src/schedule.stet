@@ -15,13 +15,15 @@ pub const max_minutes = 1440
 pub type Minutes = Int where 1 <= it <= max_minutes
 
 // `start` is the first regular date, and `access` has the days when the property can be entered.
-// `minutes` is how long a visit takes, which is only read if there's a day limit.
+// `minutes` is how long a visit takes, which is only read if there's a day limit. `end` is the
+// last day on which the cleaner can call, if the customer is leaving or has left.
 pub data Customer {
   name: Text,
   start: DayNumber,
   weeks: Weeks,
   access: Weekdays,
   minutes: Minutes? = none,
+  end: DayNumber? = none,
 }
 
 // The weekdays that the cleaner works, the dates that were lost to rain, and any limit on a day.
@@ -37,13 +39,21 @@ pub data Period { first: DayNumber, last: DayNumber } where first <= last
 // the visit takes place, or none if it's missed.
 pub data Visit { customer: Size, due: Day, day: Day? }
 
-// Returns the regular date that follows the one on `due`.
+// Returns the regular date that follows the one on `due`, or would but for an end date.
 pub fn Customer.next_due(self, due: Day) -> Day { due + 7 * @weeks }
 
-pub fn Customer.is_due(self, day: Day) -> Bool {
-  claim result == is_regular(self, day)
+// Returns the first day that's too late for the visit whose regular date is `due`.
+pub fn Customer.cutoff(self, due: Day) -> Day {
+  end = @end else return @next_due(due)
+  min(@next_due(due), end + 1)
+}
 
-  day >= @start and (day - @start) % (7 * @weeks) == 0
+fn Customer.has_left_by(self, day: Day) -> Bool { @end is some(end) and end < day }
+
+pub fn Customer.is_due(self, day: Day) -> Bool {
+  claim result == (is_regular(self, day) and is_on_the_books(self, day))
+
+  day >= @start and (day - @start) % (7 * @weeks) == 0 and not @has_left_by(day)
 }
 
 pub fn Customer.visit_minutes(self) -> Minutes {
@@ -56,7 +66,7 @@ pub fn obstacle(customer: Customer, diary: Diary, day: Day) -> Obstacle? {
 
   weekday = weekday_of(day)
   if not diary.working.has(weekday) { return :day_off }
-  if not customer.access.has(weekday) { return :no_access }
+  if not customer.access.has(weekday) or customer.has_left_by(day) { return :no_access }
   if diary.rain.has(day) { return :rain }
   none
 }
@@ -65,7 +75,7 @@ pub fn obstacle(customer: Customer, diary: Diary, day: Day) -> Obstacle? {
 pub fn first_suitable_day(customer: Customer, diary: Diary, due: Day) -> Day? {
   claim is_first_suitable(customer, diary, due, result)
 
-  for day in due..customer.next_due(due) {
+  for day in due..customer.cutoff(due) {
     if obstacle(customer, diary, day) is none { return day }
   }
 
@@ -118,8 +128,10 @@ fn visits_to(
   claim is_in_order(result)
 
   customer = customers[position]
+  if customer.has_left_by(period.first) { return [] }
+
   var visits = List<Visit>(), due = customer.current_due(period.first)
-  while due <= period.last {
+  while due <= period.last and not customer.has_left_by(due) {
     invariant every other: Day {
       visits.count(visit => visit.due == other)
         == if other < due and is_owed(customers, diary, position, other, period) { 1 } else { 0 }
@@ -246,11 +258,21 @@ pub proof fn calendars_agree(customers: [Customer], diary: Diary, one: Period, o
 
 // The terms below are SPEC.md's rules, for the claims to use.
 
-// The day is dry, is a working day and allows access to the property.
+// The customer has no end date, or the day isn't after it.
+pub spec fn is_on_the_books(customer: Customer, day: Int) -> Bool {
+  match customer.end {
+    some(end) => day <= end
+    none => true
+  }
+}
+
+// The day is dry, is a working day and allows access to the property, which none does after the
+// customer's end date.
 pub spec fn suits(customer: Customer, diary: Diary, day: Day) -> Bool {
   not diary.rain.has(day)
     and diary.working.has(weekday_of(day))
     and customer.access.has(weekday_of(day))
+    and is_on_the_books(customer, day)
 }
 
 // A visit is on the earliest day that can take it, from its regular date up to but not including
@@ -285,13 +307,14 @@ pub spec fn is_first_suitable(customer: Customer, diary: Diary, due: Day, chosen
   }
 }
 
-// Regular dates come from the start and the cycle alone, so rain can't shift them.
+// Regular dates come from the start and the cycle alone, so rain can't shift them. They run on
+// past an end date, though no visit falls due on those.
 pub spec fn is_regular(customer: Customer, day: Int) -> Bool {
   day >= customer.start and (day - customer.start) % (7 * customer.weeks) == 0
 }
 
-// A visit is owed from its regular date until it's made or the next one falls due. This says that
-// it's owed on some day of the period.
+// A visit is owed from its regular date until it's made, the next one falls due or the end date has
+// passed. This says that it's owed on some day of the period.
 pub spec fn is_owed(
   customers: [Customer],
   diary: Diary,
@@ -301,6 +324,7 @@ pub spec fn is_owed(
 ) -> Bool {
   customer = customers.get(position) else return false
   is_regular(customer, due)
+    and is_on_the_books(customer, max(due, period.first))
     and due <= period.last
     and period.first < due + 7 * customer.weeks
     and every day in due..period.first { not can_go(customers, diary, position, day) }

@@ -84,3 +84,23 @@ test "a missed visit is in the plan until the next one is due" {
   expect planned(ann(8, 1), [8, 11, 12, 13, 14], 14, 14) == "8>missed"
   expect planned(ann(8, 1), [8, 11, 12, 13, 14], 15, 15) == "15>15"
 }
+
+fn Customer.until(self, end: Int) -> Customer { Customer { ..self, end: january(end) } }
+
+test "a visit falls due on the end date, but none does after it" {
+  expect planned(ann(4, 1).until(11), [], 1, 31) == "4>4 11>11"
+  expect planned(ann(4, 1).until(10), [], 1, 31) == "4>4"
+  expect planned(ann(4, 1).until(4), [], 1, 31) == "4>4"
+  expect planned(ann(4, 1).until(11), [], 12, 31) == ""
+}
+
+test "a last visit can move as far as the end date, and is otherwise missed" {
+  expect planned(ann(4, 1).until(6), [4, 5], 1, 31) == "4>6"
+  expect planned(ann(4, 1).until(6), [4, 5, 6], 1, 31) == "4>missed"
+  expect planned(ann(9, 1).until(10), [], 1, 31) == "9>missed"
+}
+
+test "a missed last visit is in the plan until the end date" {
+  expect planned(ann(4, 4).until(5), [4, 5], 5, 31) == "4>missed"
+  expect planned(ann(4, 4).until(5), [4, 5], 6, 31) == ""
+}
