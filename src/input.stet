@@ -21,10 +21,10 @@ const line_breaks: [Str; 8] = [
 ]
 
 // The position in each row of the cells that are read.
-data Columns { name: Size, start: Size, weeks: Size, access: Size, minutes: Size? }
+data Columns { name: Size, start: Size, weeks: Size, access: Size, minutes: Size?, end: Size? }
 
 // Reads CSV with a header row. Other columns, such as a phone number, are ignored, and so is
-// "minutes" unless it's needed.
+// "minutes" unless it's needed. "end" may be left out.
 pub fn parse_customers(text: Str, needs_minutes: Bool = false) -> List<Customer> {
   // No row is dropped: unless the file is refused, each one that isn't blank gives a customer.
   claim if succeeds { result.size == filled_rows(rows_below_header(text)) }
@@ -134,6 +134,7 @@ fn find_columns(header: [Text], needs_minutes: Bool, line: Int) -> Columns {
     weeks: find_column(headings, "weeks", line),
     access: find_column(headings, "access", line),
     minutes: if needs_minutes { find_column(headings, "minutes", line) } else { none },
+    end: if headings.has("end") { find_column(headings, "end", line) } else { none },
   }
 }
 
@@ -175,6 +176,14 @@ fn parse_customer(row: [Text], columns: Columns, line: Int) -> Customer {
     }
   }
 
+  claim if succeeds {
+    match result.end {
+      some(end) =>
+        result.start <= end and columns.end is some(at) and spells_day(unicode.trim(row[at]), end)
+      none => if columns.end is some(at) { unicode.trim(row[at]) == "" }
+    }
+  }
+
   claim if succeeds { is_one_line(result.name) }
 
   name = unicode.trim(row[columns.name])
@@ -190,12 +199,24 @@ fn parse_customer(row: [Text], columns: Columns, line: Int) -> Customer {
   access_text = unicode.trim(row[columns.access])
   access = days.parse_weekdays(access_text)
     else fail unexpected(access_text, "access days such as \"mon-wed fri\" or \"any\"", line)
-  at = columns.minutes else return Customer { name, start, weeks, access }
+  end = if columns.end is some(at) { parse_end(unicode.trim(row[at]), start, line) } else { none }
+  at = columns.minutes else return Customer { name, start, weeks, access, end }
 
   minutes_text = unicode.trim(row[at])
   minutes = parse_minutes(minutes_text)
     else fail unexpected(minutes_text, "a number of minutes from 1 to {schedule.max_minutes}", line)
-  Customer { name, start, weeks, access, minutes }
+  Customer { name, start, weeks, access, minutes, end }
+}
+
+fn parse_end(text: Str, start: DayNumber, line: Int) -> DayNumber? {
+  if text.is_empty() { return none }
+
+  end = parse_date(text, line)
+  if end < start {
+    fail Mistake { line, message: "the end date is before the start" }
+  }
+
+  end
 }
 
 fn parse_weeks(text: Str) -> Weeks? { Weeks.of(try text.to_int()) }

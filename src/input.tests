@@ -117,6 +117,26 @@ test "there has to be one column of minutes, unless they aren't needed" {
   expect customer_mistake(twice) == "no mistake"
 }
 
+const ending_header = "name,start,weeks,access, End\n"
+
+test "an end date is read with or without minutes, and a blank cell means that there's none" {
+  text = "END,name,start,weeks,access,minutes\n"
+    + " 1970-01-04 ,Ann,1970-01-02,1,any,5\n1970-01-02,Bo,1970-01-02,1,any,5\n"
+    + ",Cy,1970-01-02,1,any,5\n \u{a0},Di,1970-01-02,1,any,5"
+  expect parse_customers(text, each(false, true)).map(each => each.end) == [3, 1, none, none]
+}
+
+test "an end has to be a date" {
+  end = each("2027-02-29", "11/1/2027", "never", "-", "10000-01-01")
+  expect customer_mistake(ending_header + "Ann,2027-01-04,1,any,{end}")
+    == "2: expected a date such as 2027-01-04, but found \"{end}\""
+}
+
+test "a customer who has left is checked as any other" {
+  expect customer_mistake(ending_header + "Ann,2007-01-04,0,any,2007-02-01")
+    == `2: expected a number of weeks from 1 to 521775, but found "0"`
+}
+
 test "a customer who is entered twice is refused" {
   expect customer_mistake(
     header + "Zoë,2027-01-04,1,any\nBo,2027-01-04,1,any\n ZOË ,2027-01-05,2,tue"
@@ -287,6 +307,7 @@ fn model_customers(text: Str, needs_minutes: Bool = false) -> List<Customer>? {
   (name_at, start_at) = (try names.find("name"), try names.find("start"))
   (weeks_at, access_at) = (try names.find("weeks"), try names.find("access"))
   if needs_minutes and names.count(name => name == "minutes") != 1 { return none }
+  if names.count(name => name == "end") > 1 { return none }
 
   var customers = List<Customer>()
   for row in rows[1..] {
@@ -302,12 +323,21 @@ fn model_customers(text: Str, needs_minutes: Bool = false) -> List<Customer>? {
       minutes = try Minutes.of(try unicode.trim(row[try names.find("minutes")]).to_int())
     }
 
+    start = try time.Date.parse(unicode.trim(row[start_at]))
+    var end: DayNumber? = none
+    if names.find("end") is some(at) and unicode.trim(row[at]) != "" {
+      date = try time.Date.parse(unicode.trim(row[at]))
+      if date < start { return none }
+      end = date.day_number()
+    }
+
     customers.push(Customer {
       name,
-      start: (try time.Date.parse(unicode.trim(row[start_at]))).day_number(),
+      start: start.day_number(),
       weeks: try Weeks.of(try unicode.trim(row[weeks_at]).to_int()),
       access: try model_access(unicode.trim(row[access_at])),
       minutes,
+      end,
     })
   }
 
@@ -337,6 +367,16 @@ test "a damaged file gives everyone's minutes, or is refused for a real mistake"
   for text in damaged_copies(timed) {
     found = some(parse_customers(text, needs_minutes)) catch _ { none }
     expect (text, found) == (text, model_customers(text, needs_minutes))
+  }
+}
+
+test "a damaged file gives everyone's end date, or is refused for a real mistake" {
+  ending = ending_header + "Ann,2027-01-14,4,mon,2027-01-19\r\n,,,,\nBo,2027-02-28,1,any,"
+  expect model_customers(ending)?.size == 2
+
+  for text in damaged_copies(ending) {
+    found = some(parse_customers(text)) catch _ { none }
+    expect (text, found) == (text, model_customers(text))
   }
 }
 

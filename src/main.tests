@@ -252,6 +252,159 @@ test "the last of two limits counts" with scenarios {
   )
 }
 
+test "a leaver is visited up to their end date, and the others carry on" with scenarios {
+  customers = """
+    name,start,weeks,access,end
+    Ash,2027-01-04,1,any,2027-01-11
+    Birch,2027-01-04,1,any,
+    """
+  rain = ""
+  calendar = """
+    Mon 2027-01-04
+      Ash
+      Birch
+    Tue 2027-01-05: no visits
+    Wed 2027-01-06: no visits
+    Thu 2027-01-07: no visits
+    Fri 2027-01-08: no visits
+    Sat 2027-01-09: day off
+    Sun 2027-01-10: day off
+    Mon 2027-01-11
+      Ash
+      Birch
+    Tue 2027-01-12: no visits
+    Wed 2027-01-13: no visits
+    Thu 2027-01-14: no visits
+    Fri 2027-01-15: no visits
+    Sat 2027-01-16: day off
+    Sun 2027-01-17: day off
+    Mon 2027-01-18
+      Birch
+    """
+  expect_calendar("--from 2027-01-04 --to 2027-01-18", customers, rain, calendar)
+}
+
+test "an end date needn't be a regular date or a working day, and may be the start" with scenarios {
+  customers = """
+    End,name,start,weeks,access
+    2027-01-10,Ash,2027-01-04,1,any
+    2027-01-06,Once,2027-01-06,1,any
+    2025-06-30,Gone,2025-01-07,1,any
+    2027-01-16,Cedar,2026-12-16,4,any
+    """
+  rain = ""
+  calendar = """
+    Mon 2027-01-04
+      Ash
+    Tue 2027-01-05: no visits
+    Wed 2027-01-06
+      Once
+    Thu 2027-01-07: no visits
+    Fri 2027-01-08: no visits
+    Sat 2027-01-09: day off
+    Sun 2027-01-10: day off
+    Mon 2027-01-11: no visits
+    Tue 2027-01-12: no visits
+    Wed 2027-01-13
+      Cedar
+    """
+  expect_calendar("--from 2027-01-04 --to 2027-01-13", customers, rain, calendar)
+}
+
+test "a leaver's visits move as usual, and none falls due after the end date" with scenarios {
+  customers = """
+    name,start,weeks,access,end
+    Ash,2027-01-04,1,any,2027-01-14
+    Birch,2027-01-04,1,any,
+    """
+  rain = "2027-01-04\n2027-01-18\n"
+  calendar = """
+    Mon 2027-01-04: rained off
+    Tue 2027-01-05
+      Ash - moved from Mon 2027-01-04 (rain)
+      Birch - moved from Mon 2027-01-04 (rain)
+    Wed 2027-01-06: no visits
+    Thu 2027-01-07: no visits
+    Fri 2027-01-08: no visits
+    Sat 2027-01-09: day off
+    Sun 2027-01-10: day off
+    Mon 2027-01-11
+      Ash
+      Birch
+    Tue 2027-01-12: no visits
+    Wed 2027-01-13: no visits
+    Thu 2027-01-14: no visits
+    Fri 2027-01-15: no visits
+    Sat 2027-01-16: day off
+    Sun 2027-01-17: day off
+    Mon 2027-01-18: rained off
+    Tue 2027-01-19
+      Birch - moved from Mon 2027-01-18 (rain)
+    """
+  expect_calendar("--from 2027-01-04 --to 2027-01-19", customers, rain, calendar)
+}
+
+test "an end date is read with a limit too" with scenarios {
+  customers = """
+    name,start,weeks,access,minutes,end
+    Ash,2027-01-05,1,any,60,2027-01-08
+    Birch,2027-01-04,1,any,30,
+    """
+  rain = "2027-01-04\n2027-01-11\n"
+  calendar = """
+    Mon 2027-01-04: rained off
+    Tue 2027-01-05: 60 of 60 minutes
+      Ash
+    Wed 2027-01-06: 30 of 60 minutes
+      Birch - moved from Mon 2027-01-04 (rain, then no room)
+    Thu 2027-01-07: no visits
+    Fri 2027-01-08: no visits
+    Sat 2027-01-09: day off
+    Sun 2027-01-10: day off
+    Mon 2027-01-11: rained off
+    Tue 2027-01-12: 30 of 60 minutes
+      Birch - moved from Mon 2027-01-11 (rain)
+    Wed 2027-01-13: no visits
+    """
+  expect_calendar("--from 2027-01-04 --to 2027-01-13 --day-limit 60", customers, rain, calendar)
+}
+
+// Runs the command on this customers' file, and expects it to be refused with just this message.
+fn expect_refusal(customers: Str, message: Str) {
+  with_tool(() => {
+    write_file("customers", customers)
+    expect run_command("customers rain --from 2027-01-04 --to 2027-01-08") == refusal(message)
+  })
+}
+
+test "an end before the start is refused" with scenarios {
+  expect_refusal(
+    "name,start,weeks,access,end\nAsh,2027-01-04,1,any,\nBirch,2027-01-04,1,any,2027-01-03\n",
+    "customers:3: the end date is before the start",
+  )
+}
+
+test "an end that isn't a date is refused" with scenarios {
+  expect_refusal(
+    "name,start,weeks,access,end\nAsh,2027-01-04,1,any,2027-02-29\n",
+    `customers:2: expected a date such as 2027-01-04, but found "2027-02-29"`,
+  )
+}
+
+test "two columns of end dates are refused" with scenarios {
+  expect_refusal(
+    "name,start,weeks,access,end,END\nAsh,2027-01-04,1,any,,\n",
+    `customers:1: two columns are called "end"`,
+  )
+}
+
+test "a leaver's name can't be used again" with scenarios {
+  expect_refusal(
+    "name,start,weeks,access,end\nAsh,2025-01-06,1,any,2025-06-30\nAsh,2027-01-04,1,any,\n",
+    `customers:3: "Ash" is already on line 2`,
+  )
+}
+
 // Runs the command on the world's files.
 fn run_on(world: World, first: Int, last: Int, limit: Limit?) -> CommandResult {
   write_file("customers", world.customers_file())
