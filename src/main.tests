@@ -369,6 +369,49 @@ test "an end date is read with a limit too" with scenarios {
   expect_calendar("--from 2027-01-04 --to 2027-01-13 --day-limit 60", customers, rain, calendar)
 }
 
+test "a last visit that can't be made by the end date is missed, and says by when" with scenarios {
+  customers = """
+    name,start,weeks,access,end
+    Ash,2027-01-04,1,any,2027-01-04
+    Birch,2027-01-04,1,any,2027-01-05
+    Cafe,2027-01-04,1,mon,2027-01-11
+    Dale,2027-01-04,1,wed,2027-01-05
+    """
+  calendar = """
+    Mon 2027-01-04: rained off
+
+    Moved past the end of this period
+      Birch - moved from Mon 2027-01-04 (rain) to Tue 2027-01-05
+
+    Missed
+      Ash - due Mon 2027-01-04 (rain), no suitable day before Tue 2027-01-05
+      Cafe - due Mon 2027-01-04 (rain), no suitable day before Mon 2027-01-11
+      Dale - due Mon 2027-01-04 (no access), no suitable day before Wed 2027-01-06
+    """
+  expect_calendar("--from 2027-01-04 --to 2027-01-04", customers, "2027-01-04", calendar)
+}
+
+test "a leaver found no room only if a day suited by their end date" with scenarios {
+  customers = """
+    name,start,weeks,access,minutes,end
+    Ash,2027-01-04,1,any,60,
+    Birch,2027-01-04,1,any,60,2027-01-05
+    Cafe,2027-01-04,1,wed,60,2027-01-05
+    Dale,2027-01-04,1,any,60,2027-01-04
+    """
+  calendar = """
+    Tue 2027-01-05: 60 of 60 minutes
+      Ash - moved from Mon 2027-01-04 (rain)
+    Wed 2027-01-06: no visits
+
+    Missed, and was due before this period
+      Birch - due Mon 2027-01-04 (rain, then no room), no suitable day before Wed 2027-01-06
+      Cafe - due Mon 2027-01-04 (no access), no suitable day before Wed 2027-01-06
+    """
+  rain = "2027-01-04"
+  expect_calendar("--from 2027-01-05 --to 2027-01-06 --day-limit 60", customers, rain, calendar)
+}
+
 // Runs the command on this customers' file, and expects it to be refused with just this message.
 fn expect_refusal(customers: Str, message: Str) {
   with_tool(() => {

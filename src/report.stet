@@ -81,7 +81,7 @@ fn visit_text(visit: Visit, customer: Customer, diary: Diary, period: Period) ->
   note = match visit.day {
     some(day) if day <= period.last => "moved from {original}"
     some(day) => "moved from {original} to {day_text(day)}"
-    none => "due {original}, no suitable day before {day_text(customer.next_due(visit.due))}"
+    none => "due {original}, no suitable day before {day_text(customer.cutoff(visit.due))}"
   }
 
   "{customer.name} - {note}"

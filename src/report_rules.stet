@@ -91,7 +91,8 @@ spec fn note_on(visit: Visit, customer: Customer, diary: Diary, period: Period) 
     none => {
       // A plan's regular dates end with the year 9999, so this can't overflow for one of those.
       next_due = visit.due.checked_add(7 * customer.weeks) else return []
-      " - due ".bytes + original + ", no suitable day before " + day_text(next_due)
+      too_late = if customer.end is some(end) and end < next_due { end + 1 } else { next_due }
+      " - due ".bytes + original + ", no suitable day before " + day_text(too_late)
     }
   }
 }
@@ -107,5 +108,8 @@ spec fn was_turned_away(visit: Visit, customer: Customer, diary: Diary) -> Bool 
 
 spec fn reason_on(day: Day, customer: Customer, diary: Diary) -> [u8] {
   if not diary.working.has(weekday_of(day)) { return "day off" }
+
+  // A plan has none of these.
+  if not schedule.is_on_the_books(customer, day) { return "no access" }
   if customer.access.has(weekday_of(day)) { "rain" } else { "no access" }
 }
