@@ -1,6 +1,6 @@
 // These tests run the real main on a simulated machine.
 import server/scenarios { CommandResult, run_command, start_command, write_file }
-import ./model { Limit, Offset, World }
+import ./model { Client, Limit, Offset, World }
 
 const weekend = "customers rain --from 2027-01-08 --to 2027-01-10"
 
@@ -516,7 +516,7 @@ test "two calendars in a row settle each regular visit exactly once" (
     expect distinct.size == settled.size
     for id, client in world.clients {
       var due: Int = client.start
-      while due + 7 * client.weeks <= last {
+      while due + 7 * client.weeks <= last and not client.has_left(due) {
         expect distinct.has("C{id} {model.date(due)}")
         due += 7 * client.weeks
       }
@@ -558,6 +558,36 @@ test "a wet date never changes an earlier day's round" (world: World, day: Offse
   })
 }
 
+test "nobody is on a round after their end date" (world: World, most: Limit) with scenarios {
+  limit = each(none, some(most))
+  with_tool(() => {
+    for day, round in rounds_of(run_on(world, 0, 140, limit).stdout) {
+      for id, client in world.clients {
+        if round.any(line => line.words().first() == "C{id}") { expect not client.has_left(day) }
+      }
+    }
+  })
+}
+
+test "an end date never changes the round of that day or an earlier one" (
+  world: World,
+  client: Client,
+  position: u8,
+  stays: Offset,
+  most: Limit,
+) with scenarios {
+  limit = each(none, some(most))
+  at = Int(position) % (world.clients.size + 1)
+  var staying = world, leaving = world
+  staying.clients.insert(at, Client { ..client, stays: none })
+  leaving.clients.insert(at, Client { ..client, stays })
+  end = client.start + stays
+  with_tool(() => {
+    expect rounds_of(run_on(leaving, 0, end, limit).stdout)
+      == rounds_of(run_on(staying, 0, end, limit).stdout)
+  })
+}
+
 test "no moved visit overfills a day, and none waits through a day with room" (
   world: World,
   limit: Limit,
@@ -579,7 +609,7 @@ test "no moved visit overfills a day, and none waits through a day with room" (
 
       if round.any(line => line.contains("moved from")) { expect total <= limit }
       for id, client in world.clients {
-        if is_waiting[id] and world.excuse(client, day) is none {
+        if is_waiting[id] and not client.has_left(day) and world.excuse(client, day) is none {
           expect total + client.minutes > limit
         }
       }

@@ -1,6 +1,6 @@
-// A slow version of the whole program, written from SPEC.md and the owner's rules for a day limit,
-// that calls none of the real code. It lives through the days one at a time, and keeps the visit
-// that each customer is waiting for.
+// A slow version of the whole program, written from SPEC.md and the owner's rules for a day limit
+// and an end date, that calls none of the real code. It lives through the days one at a time, and
+// keeps the visit that each customer is waiting for.
 import time
 
 // Days count from Monday 2024-01-01, so that they include a leap day.
@@ -15,7 +15,8 @@ pub type Limit = Int where 1 <= it <= 8
 // One flag for each weekday, from Monday.
 pub data Week { flags: [Bool; 7] } where flags.has(true)
 
-pub data Client { start: Offset, weeks: Weeks, access: Week, minutes: Minutes }
+// `stays` is the number of days from the start to the end date, if there is one.
+pub data Client { start: Offset, weeks: Weeks, access: Week, minutes: Minutes, stays: Offset? }
 pub data World { clients: List<Client>, working: Week, is_wet: [Bool; 70] }
 
 const weekday_names: [Str; 7] = ["Mon", "Tue", "Wed", "Thu", "Fri", "Sat", "Sun"]
@@ -36,11 +37,14 @@ pub fn Week.text(self) -> Text {
   names.join(",")
 }
 
+pub fn Client.has_left(self, day: Int) -> Bool { @stays is some(stays) and day > @start + stays }
+
 pub fn World.customers_file(self) -> Text {
-  var text = "name,start,weeks,minutes,access\n"
+  var text = "name,start,weeks,minutes,end,access\n"
   for id, client in @clients {
     text.add("C{id},{date(client.start)},{client.weeks},{client.minutes},")
-    text.add("\"{client.access.text()}\"\n")
+    if client.stays is some(stays) { text.add(date(client.start + stays)) }
+    text.add(",\"{client.access.text()}\"\n")
   }
 
   text
@@ -63,7 +67,8 @@ pub fn World.excuse(self, client: Client, day: Int) -> Text? {
   if @rains(day) { "rain" } else { none }
 }
 
-// A visit has ended if it was made on `day`, or the next one fell due on `day`.
+// A visit has ended if it was made on `day`, or if on `day` the next one fell due or its customer
+// had left.
 data Job {
   id: Int,
   due: Int,
@@ -79,14 +84,16 @@ fn World.endings(self, limit: Limit?) -> List<Job> {
   var next_due = @clients.map(client => Int(client.start))
   for day in 0..=70 + 6 * 7 {
     for job in waiting {
-      if next_due[job.id] == day { endings.push(Job { ..job, day }) }
+      if next_due[job.id] == day or @clients[job.id].has_left(day) {
+        endings.push(Job { ..job, day })
+      }
     }
 
-    waiting.retain(job => next_due[job.id] != day)
+    waiting.retain(job => next_due[job.id] != day and not @clients[job.id].has_left(day))
 
     var total = 0
     for id, client in @clients {
-      if next_due[id] != day { continue }
+      if next_due[id] != day or client.has_left(day) { continue }
       next_due[id] += 7 * client.weeks
       job = Job { id, due: day, excuse: @excuse(client, day), day }
       if job.excuse is none {
