@@ -1,6 +1,8 @@
 // Finds room for the visits that wait, when there's a limit on a day's work.
 import ./days { Day, first_day }
-import ./schedule { Customer, Diary, Minutes, Period, is_regular, is_right_day, suits }
+import ./schedule {
+  Customer, Diary, Minutes, Period, is_on_the_books, is_regular, is_right_day, suits,
+}
 
 part backlog_rules, backlog_proofs
 

@@ -27,12 +27,14 @@ spec fn describes(visit: Waiting, customers: [Customer], day: Day) -> Bool {
   customer = customers.get(visit.customer) else return false
   visit.due == last_due(customer, day)
     and visit.next_due == visit.due + 7 * customer.weeks
+    and visit.cutoff == customer.cutoff(visit.due)
     and visit.minutes == minutes_of(customer)
 }
 
 spec fn is_queued(customers: [Customer], diary: Diary, at: Size, day: Day, joined: Int) -> Bool {
   customer = customers.get(at) else return false
   if day < customer.start or not is_movable(customer, diary) { return false }
+  if not is_on_the_books(customer, day) { return false }
   if is_regular(customer, day) { return at < joined and not suits(customer, diary, day) }
   every earlier in last_due(customer, day)..day { not can_go(customers, diary, at, earlier) }
 }
@@ -269,7 +271,7 @@ proof fn waits_overnight(customers: [Customer], diary: Diary, at: Size, day: Day
   claim is_queued(customers, diary, at, tomorrow, 0)
     == (is_queued(customers, diary, at, day, customers.size)
       and not is_visited(customers, diary, at, day)
-      and tomorrow < due + 7 * customers[at].weeks)
+      and tomorrow < customers[at].cutoff(due))
   claim if is_queued(customers, diary, at, tomorrow, 0) { last_due(customers[at], tomorrow) == due }
 }
 
@@ -284,7 +286,7 @@ proof fn queue_carries_over(
 ) {
   require is_queue(tried, customers, diary, day, joined: customers.size), tomorrow == day + 1
   require left == tried.filter(visit => not is_visited(customers, diary, visit.customer, day))
-  require queue == left.filter(visit => tomorrow < visit.next_due)
+  require queue == left.filter(visit => tomorrow < visit.cutoff)
   claim is_queue(queue, customers, diary, tomorrow, joined: 0)
 
   prove every visit in queue {

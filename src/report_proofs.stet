@@ -58,6 +58,7 @@ pub proof fn one_date_settles_a_visit(
   require visit.customer < customers.size
   require time.DayNumber.of(visit.due) is not none  // No calendar has one that's due after 9999.
   require schedule.is_regular(customers[visit.customer], visit.due)
+  require schedule.is_on_the_books(customers[visit.customer], visit.due)
   require schedule.is_right_day(customers, diary, visit.customer, visit.due, visit.day)
   claim if schedule.plan(customers, diary, period) returns planned {
     times_settled(planned, period, visit.customer, visit.due)
