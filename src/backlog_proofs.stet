@@ -418,17 +418,19 @@ proof fn last_turn_ends_the_day(
   }
 }
 
-// What a day can take doesn't depend on later rain. This and the next lemma follow the rules' own
-// recursion.
-pub proof fn later_rain_is_ignored(
+// What a day can take doesn't depend on later rain, or on who leaves later. This and the next lemma
+// follow the rules' own recursion.
+pub proof fn later_changes_are_ignored(
   customers: [Customer],
+  others: [Customer],
   one: Diary,
   other: Diary,
-  end: Day,
+  changed: Day,
   at: Int,
   day: Day,
 ) {
-  require agree_before(end, one, other), day < end, 0 <= at < customers.size
+  require agree_before(changed, one, other), are_alike_before(changed, customers, others)
+  require day < changed, 0 <= at < customers.size
   decreases (
     day - first_day,
     urgency(customers, at, day),
@@ -436,39 +438,46 @@ pub proof fn later_rain_is_ignored(
     at,
     customers.size + 1,
   )
-  claim can_go(customers, one, at, day) == can_go(customers, other, at, day)
+  claim can_go(customers, one, at, day) == can_go(others, other, at, day)
 
-  turns_ignore_later_rain(customers, one, other, end, at, day, customers.size)
+  turns_ignore_later_changes(customers, others, one, other, changed, at, day, customers.size)
 }
 
-proof fn turns_ignore_later_rain(
+proof fn turns_ignore_later_changes(
   customers: [Customer],
+  others: [Customer],
   one: Diary,
   other: Diary,
-  end: Day,
+  changed: Day,
   at: Int,
   day: Day,
   count: Int,
 ) {
-  require agree_before(end, one, other),
-    day < end,
-    0 <= at < customers.size,
-    0 <= count <= customers.size
+  require agree_before(changed, one, other), are_alike_before(changed, customers, others)
+  require day < changed, 0 <= at < customers.size, 0 <= count <= customers.size
   decreases (day - first_day, urgency(customers, at, day), seniority(customers, at, day), at, count)
   claim minutes_before(customers, one, at, day, count)
-    == minutes_before(customers, other, at, day, count)
+    == minutes_before(others, other, at, day, count)
 
   if count > 0 {
     spec rival = count - 1
-    turns_ignore_later_rain(customers, one, other, end, at, day, rival)
+    turns_ignore_later_changes(customers, others, one, other, changed, at, day, rival)
+    cycles_ignore_end_dates(customers[at], others[at], day)
+    cycles_ignore_end_dates(customers[rival], others[rival], day)
+    prove goes_before(customers, rival, at, day) == goes_before(others, rival, at, day)
     if goes_before(customers, rival, at, day) {
       prove every earlier in last_due(customers[rival], day)..day {
-        can_go(customers, one, rival, earlier) == can_go(customers, other, rival, earlier)
+        can_go(customers, one, rival, earlier) == can_go(others, other, rival, earlier)
       } by {
-        later_rain_is_ignored(customers, one, other, end, rival, earlier)
+        later_changes_are_ignored(customers, others, one, other, changed, rival, earlier)
       }
 
-      later_rain_is_ignored(customers, one, other, end, rival, day)
+      later_changes_are_ignored(customers, others, one, other, changed, rival, day)
     }
   }
+}
+
+proof fn cycles_ignore_end_dates(one: Customer, other: Customer, day: Day) {
+  require one.start == other.start, one.weeks == other.weeks
+  claim last_due(one, day) == last_due(other, day)
 }

@@ -113,3 +113,15 @@ pub spec fn agree_before(end: Day, one: Diary, other: Diary) -> Bool {
     if day < end { one.rain.has(day) == other.rain.has(day) }
   }
 }
+
+// The two lists differ in nothing but end dates, and have the same customers on the books on each
+// day before `changed`.
+pub spec fn are_alike_before(changed: Day, one: [Customer], other: [Customer]) -> Bool {
+  one.size == other.size and every at in 0..one.size {
+    other[at] == Customer { ..one[at], end: other[at].end } and every day: Day {
+      if day < changed {
+        is_on_the_books(one[at], day) == is_on_the_books(other[at], day)
+      }
+    }
+  }
+}

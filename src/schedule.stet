@@ -204,6 +204,21 @@ pub proof fn no_trip_is_wasted(customers: [Customer], diary: Diary, period: Peri
   }
 }
 
+// After a customer's end date, no visit to them falls due or is made, and no calendar names them.
+pub proof fn leavers_are_left_alone(customers: [Customer], diary: Diary, period: Period) {
+  claim if plan(customers, diary, period) returns visits {
+    every visit in visits {
+      if customers[visit.customer].end is some(end) {
+        visit.due <= end and (visit.day else end) <= end and period.first <= end
+      }
+    }
+  }
+
+  if plan(customers, diary, period) returns visits {
+    prove every visit in visits { is_owed(customers, diary, visit.customer, visit.due, period) }
+  }
+}
+
 // Nobody's windows are cleaned twice on one day.
 pub proof fn nobody_is_visited_twice_in_a_day(customers: [Customer], diary: Diary, period: Period) {
   spec visits = plan(customers, diary, period)

@@ -87,11 +87,63 @@ pub proof fn rain_never_changes_the_past(
         can_go(customers, one, visit.customer, earlier)
           == can_go(customers, other, visit.customer, earlier)
       } by {
-        backlog.later_rain_is_ignored(customers, one, other, changed, visit.customer, earlier)
+        backlog.later_changes_are_ignored(
+          customers, customers, one, other, changed, visit.customer, earlier,
+        )
       }
 
       // So the other plan has this visit too, and on the same day.
       prove is_right_day(customers, other, visit.customer, visit.due, visit.day)
+    }
+  }
+}
+
+// Adding, changing or removing end dates never changes the round of a day up to and including the
+// first of them, with or without a limit. The two lists can be swapped, as the diaries can above.
+pub proof fn leaving_never_changes_the_past(
+  one: [Customer],
+  other: [Customer],
+  diary: Diary,
+  period: Period,
+  end: DayNumber,
+) {
+  require one.size == other.size
+  require every at in 0..one.size {
+    other[at] == Customer { ..one[at], end: other[at].end }
+      and (one[at].end == other[at].end
+        or ((one[at].end else end) >= end and (other[at].end else end) >= end))
+  }
+
+  claim if plan(one, diary, period) returns visits and plan(other, diary, period) returns others {
+    every visit in visits {
+      if visit.day is some(day) and day <= end { others.has(visit) }
+    }
+  }
+
+  prove backlog.are_alike_before(end + 1, one, other)
+
+  if plan(one, diary, period) returns visits and plan(other, diary, period) returns others {
+    prove every visit in visits {
+      if visit.day is some(day) and day <= end { others.has(visit) }
+    } by {
+      prove is_owed(one, diary, visit.customer, visit.due, period)
+      prove every earlier in visit.due..end + 1 {
+        can_go(one, diary, visit.customer, earlier) == can_go(other, diary, visit.customer, earlier)
+      } by {
+        backlog.later_changes_are_ignored(
+          one,
+          other,
+          diary,
+          diary,
+          end + 1,
+          visit.customer,
+          earlier,
+        )
+      }
+
+      // So the other plan has this visit too, and on the same day.
+      prove is_right_day(other, diary, visit.customer, visit.due, visit.day)
+      prove is_owed(other, diary, visit.customer, visit.due, period)
     }
   }
 }
