@@ -191,6 +191,13 @@ pub proof fn only_a_limit_delays_a_visit(customers: [Customer], diary: Diary, pe
   claim every visit in plan(customers, diary, period) {
     is_first_suitable(customers[visit.customer], diary, visit.due, visit.day)
   }
+
+  // Saying this first keeps the proof quick.
+  prove every position in 0..customers.size {
+    every day: Day {
+      can_go(customers, diary, position, day) == suits(customers[position], diary, day)
+    }
+  }
 }
 
 // The cleaner is never sent out in the rain, on a day off, or to a locked gate.
