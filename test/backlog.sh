@@ -39,3 +39,19 @@ END
 "$PROGRAM" customers rain --from 0000-01-01 --to 9999-12-31 --day-limit 1440 > out
 expect_count '^Mon .*: 1440 of 1440 minutes$' 521775
 expect_count '^  Crowded out - due Sun 9999-12-26 (day off, then no room), .* Sun 19999-12-26$' 1
+
+# 2,000 one-off jobs never find room, and another 2,000 customers left ten years ago. The jobs are
+# only followed to their end date, and not to the end of their cycle.
+awk 'BEGIN {
+  print "name,start,weeks,access,minutes,end"
+  print "Weekly,2007-01-01,1,any,360,"
+  for (i = 0; i < 2000; i++) print "One-off " i ",2027-01-03,521775,mon,1,2027-03-31"
+  for (i = 0; i < 2000; i++) print "Gone " i ",2007-01-06,1,any,1,2017-01-06"
+}' > customers
+started=$(date +%s)
+"$PROGRAM" customers rain --from 2027-01-02 --to 2027-01-08 --day-limit 360 > out
+seconds=$(($(date +%s) - started))
+[ "$seconds" -le 5 ] || { echo "a week's calendar with leavers took $seconds seconds"; exit 1; }
+
+expect_count '^  One-off .* (day off, then no room), no suitable day before Thu 2027-04-01$' 2000
+expect_count 'Gone' 0

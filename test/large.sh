@@ -29,3 +29,16 @@ END
 expect_count '^... [0-9]' 3652425
 expect_count '^  Weekly' 521775
 expect_count '^  Never - due Sun 9999-12-26 (day off), no suitable day before Sun 19999-12-26$' 1
+
+# The first and the last dates that can be an end date.
+cat > customers <<'END'
+name,start,weeks,access,end
+First,0000-01-01,1,any,0000-01-01
+Weekly,0000-01-03,1,any,9999-12-31
+Last,9999-12-26,521775,sun,9999-12-31
+END
+"$PROGRAM" customers rain --from 0000-01-01 --to 9999-12-31 > out
+expect_count '^  First' 1
+expect_count '^  First - due Sat 0000-01-01 (day off), no suitable day before Sun 0000-01-02$' 1
+expect_count '^  Weekly' 521775
+expect_count '^  Last - due Sun 9999-12-26 (day off), no suitable day before Sat 10000-01-01$' 1
