@@ -34,26 +34,48 @@ as `--work-days tue-sat` or `--work-days mon,wed-fri`. A day's stops are in the 
 customers' file. A regular date that's a day off or has no access moves just as a wet one does.
 
 A calendar covers each visit that's still owed on one of its days, even if it was due earlier. A
-missed visit counts as owed until the next is due, and an earlier one is listed under "Missed, and
-was due before this period".
+missed visit counts as owed until the next is due or the customer's end date has passed, and an
+earlier one is listed under "Missed, and was due before this period".
 
 The exit code is 0 if the calendar was printed, even with missed visits, 2 for a mistake in the
 command or a file, and 3 if the calendar couldn't be written. A reader that stops early, such as
 `head`, ends the command quietly with 141.
 
+## When a customer leaves
+
+**Give a leaver an end date, and keep their row.** Deleting it would take them out of your old
+calendars too, and with a day limit could change what you owe to other people. Add a column headed
+`end` to the customers' file, with the last day on which you can call:
+
+    name,start,weeks,access,end
+    Ash,2027-01-04,1,any,2027-01-11
+    Birch,2027-01-04,1,any,
+
+Ash is visited on the 4th and the 11th, and Birch carries on. No visit falls due after the end date,
+and none is moved past it. So if the 11th is rained off, Ash's last visit is missed:
+
+    Missed
+      Ash - due Mon 2027-01-11 (rain), no suitable day before Tue 2027-01-12
+
+A calendar that starts after the end date doesn't mention the customer. Giving an end date never
+changes the round of that day or an earlier one. The row is still checked as any other, and its name
+can't be used again.
+
 ## Limiting a day's work
 
 Add `--day-limit MINUTES`, a whole number from 1 to 1440, and give the customers' file a `minutes`
-column. A day *suits* a visit if it's dry, is a working day and allows access. The days are filled
-in date order, from the earliest start, whatever period you ask for:
+column. A day *suits* a visit if it's dry, is a working day, allows access and isn't after the
+customer's end date. The days are filled in date order, from the earliest start, whatever period you
+ask for:
 
 1. A visit whose regular date suits stays there, even if the day goes over the limit.
 2. Any other visit waits. After a day's regular visits are counted, the waiting visits that it suits
    are tried one at a time. The one whose next regular date is soonest goes first. Ties go to the
-   earlier original date, and then to the order of the customers' file.
+   earlier original date, and then to the order of the customers' file. A leaver's turn is the one
+   that they'd have had without an end date.
 3. A visit is put on the day if the total would then be at most the limit. Otherwise it goes on
    waiting, and those after it are still tried. One that's longer than the limit can't be moved.
-4. A visit that's still waiting when the next falls due is missed.
+4. A visit that's still waiting when the next falls due, or after the end date, is missed.
 
 A day with visits shows its total and any excess, and a visit that was ever tried and didn't fit
 says so:
@@ -69,13 +91,14 @@ owed.** The command keeps no record of the visits that you really made.
 A week's calendar for 2,000 customers with twenty years behind them takes about 0.2 seconds. The
 days after the period are filled too, at the same rate, until its visits are made or missed. So
 don't give a one-off job a cycle of centuries: if it could fit on an empty day but never finds room,
-it's followed to its next regular date, which for the longest cycle takes over a minute.
+it's followed to its next regular date, which for the longest cycle takes over a minute. Give such a
+job an end date, and it's only followed that far.
 
 ## The files
 
 Both are UTF-8 text, and dates are written as YYYY-MM-DD.
 
-**Customers** is CSV with a header row. It needs these columns, in any order, and others are ignored.
+**Customers** is CSV with a header row. It has these columns, in any order, and others are ignored.
 Each customer is on one line, so no cell may have a line break, even inside quotes.
 
 | Column | Holds |
@@ -85,6 +108,7 @@ Each customer is on one line, so no cell may have a line break, even inside quot
 | weeks | The cycle, in whole weeks: 1 for weekly, 4 for every four weeks. |
 | access | `any`, or the weekdays when the property can be entered, as in `mon-wed fri`. |
 | minutes | How long a visit takes, as a whole number from 1 to 1440. Without `--day-limit`, this column isn't needed and is ignored. |
+| end | The last day on which you can call, which may be any date from the start on. It's blank for a customer who is staying, and the column may be left out. |
 
 **Rain** has one date on each line, in any order, and may be empty. `#` starts a comment. A date
 that isn't listed counts as dry, so keep old dates in the file: they decide what's still owed.
@@ -112,10 +136,14 @@ the list of visits for a period, with or without a limit:
   only if there's none before the next regular date. With one, each is just where the four rules
   above put it, as src/backlog_rules.stet states them, even if that's after the period.
 - None is on a wet day, a day off or a day without access, and nobody has two on one day.
+- None falls due or is made after its customer's end date, and a period that starts after that date
+  has none of theirs.
 - A regular date that suits always has its visit, whatever the weather did on other days.
 - A day's visits are the same in every period that includes it.
 - Adding or removing a wet date never changes which visits an earlier day has. That their lines read
   the same is only tested.
+- Adding, changing or removing an end date never changes which visits a day has, up to and including
+  that date, or the earlier of the two if it's changed. Here too, the lines are only tested.
 - With a limit, no day of the period that has a moved visit is over it, and no visit waits through
   one that suits it and ends with room for it.
 
@@ -148,6 +176,8 @@ that. The spelling of the weekdays, and printing a later date, are only tested.
 - Each row that's read gives the name, start and weeks in its cells, and the access days that its
   cell is read as. The customers are just those, unchanged and in the order in which they were read.
 - With a limit, each customer has the minutes in their cell. Without one, none are read.
+- Each customer has the end date in their cell, and it isn't before their start. They have none just
+  if the cell is blank or no such column was found.
 
 The rest is only tested: opening the files, splitting the rain file into lines, finding the columns,
 handing each row in turn to the code that reads it, reading lists of weekdays and the options, and
@@ -159,4 +189,4 @@ inputs, and set two printed calendars side by side, with and without a limit. Th
 of each file at every position, and compare what's read with a separate model. They also draw
 customers' files that are good, that have other columns, or that have several slips. Scripts run the
 built program on 20,000 customers, on the whole of the years 0 to 9999, with a limit on twenty years
-of 2,000 customers, and with an output that can't be written.
+of 2,000 customers, with thousands of leavers, and with an output that can't be written.

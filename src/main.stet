@@ -9,6 +9,7 @@ import ./report
 import ./schedule { Diary, Minutes, Period }
 
 // Prints each day's round of visits, with those that were rained off moved to a later day.
+// When a customer leaves, keep their row, and put the last day you can call in a column named end.
 data Options {
   customers: cli.File,              // CSV with the columns name, start, weeks and access
   rain: cli.File,                   // the dates lost to rain, one on each line
