@@ -30,8 +30,10 @@ pub fn find_moves(customers: [Customer], diary: Diary, limit: Minutes, period: P
 
   // The days after the period are filled too, for as long as one of its visits is waiting.
   while day <= period.last or queue.any(visit => visit.due <= period.last) {
-    // The queue holds what's still waiting, and the moves are right as far as yesterday.
+    // The queue holds what's still waiting.
     invariant is_queue(queue, customers, diary, day, joined: 0)
+
+    // The moves are right as far as yesterday.
     invariant are_moves_before(day, moves, customers, diary, period)
 
     spec earlier_moves = moves

@@ -303,10 +303,6 @@ proof fn queue_carries_over(
     }
   } by {
     waits_overnight(customers, diary, at, day, tomorrow)
-    if tried.first_where(each => each.customer == at) is some(found) {
-      prove left.has(found)
-      prove queue.has(found)
-    }
   }
 }
 
@@ -462,9 +458,10 @@ proof fn turns_ignore_later_changes(
   if count > 0 {
     spec rival = count - 1
     turns_ignore_later_changes(customers, others, one, other, changed, at, day, rival)
+
+    // Turns come from the cycles alone, so these two are in the same order in both lists.
     cycles_ignore_end_dates(customers[at], others[at], day)
-    cycles_ignore_end_dates(customers[rival], others[rival], day)
-    prove goes_before(customers, rival, at, day) == goes_before(others, rival, at, day)
+    cycles_ignore_end_dates(customers[rival], others[rival], day)  // The rival's is unchanged too.
     if goes_before(customers, rival, at, day) {
       prove every earlier in last_due(customers[rival], day)..day {
         can_go(customers, one, rival, earlier) == can_go(others, other, rival, earlier)

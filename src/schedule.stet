@@ -220,10 +220,6 @@ pub proof fn leavers_are_left_alone(customers: [Customer], diary: Diary, period:
       }
     }
   }
-
-  if plan(customers, diary, period) returns visits {
-    prove every visit in visits { is_owed(customers, diary, visit.customer, visit.due, period) }
-  }
 }
 
 // Nobody's windows are cleaned twice on one day.

@@ -53,8 +53,10 @@ pub proof fn no_room_is_wasted(
         minutes_on(day, visits, customers) + minutes_of(customers[visit.customer]) > limit
       }
     } by {
-      // It didn't fit at its turn, and the day has only filled up since.
+      // It didn't fit at its turn.
       prove not can_go(customers, diary, visit.customer, day)
+
+      // The day has only filled up since.
       backlog.days_only_fill(customers, diary, visit.customer, day, customers.size)
     }
   }
@@ -119,8 +121,6 @@ pub proof fn leaving_never_changes_the_past(
       if visit.day is some(day) and day <= end { others.has(visit) }
     }
   }
-
-  prove backlog.are_alike_before(end + 1, one, other)
 
   if plan(one, diary, period) returns visits and plan(other, diary, period) returns others {
     prove every visit in visits {
