@@ -126,26 +126,31 @@ that isn't listed counts as dry, so keep old dates in the file: they decide what
 ## What's proved, and what's tested
 
 The proofs cover every run that finishes. They don't rule out running out of memory, and overflow
-and indexes that aren't proved safe are checked at run time.
+and indexes that aren't proved safe are checked at run time. The rules for the plan and the calendar
+hold for the customers and dates as they were read, and reading the files is only partly proved.
 
 **The plan** (src/schedule.stet, src/schedule_proofs.stet, src/backlog.stet). These are proved of
-the list of visits for a period, with or without a limit:
+the list of visits for a period, with or without a limit. A day *suits* if it's dry, is a working
+day, allows access and isn't after the customer's end date.
 
 - Each visit that's owed in the period is in it exactly once, and there are no others.
 - Without a limit, each is on the earliest day that suits, from its regular date on, and is missed
-  only if there's none before the next regular date. With one, each is just where the four rules
-  above put it, as src/backlog_rules.stet states them, even if that's after the period.
+  only if there's none before the next regular date.
+- With a limit, each is where the four rules in "Limiting a day's work" put it, even if that's after
+  the period. src/backlog_rules.stet states those rules for the proof.
 - None is on a wet day, a day off or a day without access, and nobody has two on one day.
 - None falls due or is made after its customer's end date, and a period that starts after that date
   has none of theirs.
 - A regular date that suits always has its visit, whatever the weather did on other days.
 - A day's visits are the same in every period that includes it.
-- Adding or removing a wet date never changes which visits an earlier day has. That their lines read
-  the same is only tested.
+- Adding or removing a wet date never changes which visits an earlier day has.
 - Adding, changing or removing an end date never changes which visits a day has, up to and including
-  that date, or the earlier of the two if it's changed. Here too, the lines are only tested.
-- With a limit, no day of the period that has a moved visit is over it, and no visit waits through
-  one that suits it and ends with room for it.
+  that date, or the earlier of the two if it's changed.
+- No moved visit takes place on a day of the period that's over the limit. No visit waits through a
+  day of the period that suits it and ends with room for it.
+
+After a change of rain or of an end date, it's only tested that the earlier days' lines are also
+worded the same.
 
 **The printed calendar** (src/report.stet, src/report_proofs.stet, src/main.stet). These are proved:
 
@@ -156,9 +161,9 @@ the list of visits for a period, with or without a limit:
 - With a limit, a day's total is the sum of its visits' minutes, and a reason has ", then no room"
   just if the visit waited through a day that suited it.
 - Under each heading, the customers are in the order in which they were read.
-- Given the same files, working days and limit, two calendars that don't overlap never both have a
-  visit on a round or under the plain heading "Missed". The one that covers the day when it's made
-  does have it, or for a missed visit, the one that covers its regular date.
+- Of calendars that don't overlap, only one has a given visit on a round or under the plain heading
+  "Missed", if the files, working days and limit stay the same. It's the calendar that covers the
+  day of the visit, or its regular date if it's missed.
 
 The wording of the three headings after the days, and the exit codes, are only tested. That includes
 noticing that printed text couldn't be written.
@@ -173,16 +178,20 @@ that. The spelling of the weekdays, and printing a later date, are only tested.
   Otherwise the first bad line is reported. The dates that are listed are wet, and no others are.
 - If the customers' file is accepted, there are as many customers as CSV rows that aren't blank,
   below the header, and no row runs over two lines. No two names are identical, and none is empty.
-- Each row that's read gives the name, start and weeks in its cells, and the access days that its
-  cell is read as. The customers are just those, unchanged and in the order in which they were read.
+- Each customer has the name, start and weeks in their row, and access days that come from its
+  access cell. No customer is added, changed or put out of order after their row is read.
 - With a limit, each customer has the minutes in their cell. Without one, none are read.
-- Each customer has the end date in their cell, and it isn't before their start. They have none just
-  if the cell is blank or no such column was found.
+- If the `end` column is found, each customer has the end date in their cell, or none if it's blank.
+  No end date is before its customer's start.
 
-The rest is only tested: opening the files, splitting the rain file into lines, finding the columns,
-handing each row in turn to the code that reads it, reading lists of weekdays and the options, and
-accepting a good customers' file. So is refusing names that differ only in case, and line breaks
-other than LF and CR.
+Finding the columns is only tested. **If the heading `end` isn't recognized, nobody has an end date,
+and there's no warning.** That happens with `end date`, or with a no-break space beside `end` (see
+REVIEWS.md).
+
+The rest is only tested too: opening the files, splitting the rain file into lines, handing each row
+in turn to the code that reads it, reading lists of weekdays and the options, and accepting a good
+customers' file. So is refusing names that differ only in case, and refusing line breaks other than
+LF and CR in a cell.
 
 **The tests** use examples, compare the whole output with a separate day-by-day model on generated
 inputs, and set two printed calendars side by side, with and without a limit. They damage a sample
