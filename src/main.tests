@@ -448,6 +448,39 @@ test "a leaver's name can't be used again" with scenarios {
   )
 }
 
+test "an end date is read with an unseen character beside its heading" with scenarios {
+  unseen = each("\u{a0}", "\u{3000}", "\u{200b}")
+  heading = each("end{unseen}", "{unseen}end")
+  expect_calendar(
+    "--from 2027-01-18 --to 2027-01-18",
+    customers: "name,start,weeks,access,{heading}\nAsh,2027-01-04,1,any,2027-01-11\n",
+    rain: "",
+    calendar: "Mon 2027-01-18: no visits",
+  )
+}
+
+test "every heading may have a mix of unseen characters around it" with scenarios {
+  customers = """
+    Name\u{a0},start,weeks,access,minutes\u{200b}, \u{200b}\u{a0}END\u{3000}\u{200e}
+    Ash,2027-01-04,1,any,45,2027-01-11
+    Birch,2027-01-04,1,any,30,
+    """
+  rain = "2027-01-18\n"
+  calendar = """
+    Mon 2027-01-18: rained off
+    Tue 2027-01-19: 30 of 60 minutes
+      Birch - moved from Mon 2027-01-18 (rain)
+    """
+  expect_calendar("--from 2027-01-18 --to 2027-01-19 --day-limit 60", customers, rain, calendar)
+}
+
+test "an unseen character doesn't tell two columns of end dates apart" with scenarios {
+  expect_refusal(
+    "name,start,weeks,access,end,end\u{200b}\nAsh,2027-01-04,1,any,,2027-01-11\n",
+    `customers:1: two columns are called "end"`,
+  )
+}
+
 // Runs the command on the world's files.
 fn run_on(world: World, first: Int, last: Int, limit: Limit?) -> CommandResult {
   write_file("customers", world.customers_file())
