@@ -64,6 +64,71 @@ test "other columns make no difference, wherever they are" (others: List<OtherCo
     == [Customer { name: "Ann", start: 1, weeks: 4, access: Set.of([:monday]) }]
 }
 
+// Unicode's spaces and default ignorable characters, apart from the line breaks.
+fn list_unseen_chars() -> List<Char> {
+  var chars = List<Char>()
+  for property in ["White_Space", "Default_Ignorable_Code_Point"] {
+    ranges = unicode.property_ranges(property) else panic("Unicode has this property")
+    for range in ranges.chunks(2) {
+      for code in range[0]..=range[1] {
+        char = Char.of(u32(code)) else panic("this is a surrogate")
+        if not is_line_break(char) { chars.push(char) }
+      }
+    }
+  }
+
+  chars
+}
+
+const unseen_chars = list_unseen_chars()
+
+const leavers_columns = anns_columns
+  + [Column { heading: "Minutes", cell: "30" }, Column { heading: "END", cell: "1970-01-09" }]
+
+const leaver = Customer {
+  name: "Ann",
+  start: 1,
+  weeks: 4,
+  access: Set.of([:monday]),
+  minutes: 30,
+  end: 8,
+}
+
+test "every space and invisible character is passed over on both sides of every heading" {
+  expect "\t \u{a0}\u{ad}\u{200b}\u{3000}\u{feff}\u{e0fff}".chars.all(
+    char => unseen_chars.has(char)
+  )
+
+  for char in unseen_chars {
+    file = leavers_columns.map(each => Column { ..each, heading: "{char}{each.heading}{char}" })
+    found = some(parse_customers(file_of(file), needs_minutes: true)) catch _ { none }
+    expect (char, found) == (char, some([leaver]))
+  }
+}
+
+data Padding { column: u8, char: u16, is_space: Bool, is_before: Bool }
+
+test "any mix of unseen characters around the headings makes no difference" (
+  paddings: List<Padding>,
+) {
+  var file = leavers_columns
+  for padding in paddings {
+    // There are far fewer spaces than invisible characters, so they're drawn separately.
+    chars = unseen_chars.filter(char => char.is_space() == padding.is_space)
+    char = chars[Int(padding.char) % chars.size]
+    edit column = file[Int(padding.column) % file.size]
+    column.heading.insert(if padding.is_before { 0 } else { column.heading.size }, "{char}")
+  }
+
+  expect parse_customers(file_of(file), needs_minutes: true) == [leaver]
+}
+
+test "a line break beside a heading is refused" {
+  line_break = each("\n", "\r", "\u{b}", "\u{c}", "\u{85}", "\u{2028}", "\u{2029}")
+  heading = each("end{line_break}", "\u{200b}{line_break}end")
+  expect customer_mistake("name,start,weeks,access,\"{heading}\"") == "1: {several_lines}"
+}
+
 test "a bad header is refused" {
   expect customer_mistake("") == `1: the header has no column called "name"`
   expect customer_mistake("name,start,weeks,acess\n")
@@ -301,7 +366,9 @@ fn model_access(text: Str) -> days.Weekdays? {
 fn model_customers(text: Str, needs_minutes: Bool = false) -> List<Customer>? {
   rows = csv.rows(text, ',') catch _ { return none }
   if rows.any(row => row.join("").chars.any(char => char is '\r' | '\n')) { return none }
-  names = (try rows.first()).map(name => name.trim().lower_ascii())
+  names = (try rows.first()).map(
+    name => unicode.trim_where(name, char => unseen_chars.has(char)).lower_ascii()
+  )
   needed: [Str; 4] = ["name", "start", "weeks", "access"]
   if needed.any(name => names.count(other => other == name) > 1) { return none }
   (name_at, start_at) = (try names.find("name"), try names.find("start"))
