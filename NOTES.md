@@ -16,10 +16,12 @@
 9. Adding or removing a wet date never changes the round of an earlier day.
 10. Nobody is on a day's round after their end date, and no visit falls due after it.
 11. Giving a customer an end date never changes the round of that day or of any earlier one, with or without a limit.
+12. Spaces and invisible characters around a heading never change the calendar.
 
 ## Other rules
 - Names that differ only in case or in the spaces around them count as the same customer, and are refused. So is a name with a control character.
 - Headings may be in any case. Ignored columns may share one, but those that are read may not. `minutes` is read only if there's a limit.
+- If a heading is quoted, any spaces or invisible characters have to be inside the quotes. Outside them, as beside any quoted cell, they get the file refused.
 - An `end` cell that holds only spaces is blank, so that customer has no end date.
 - A blank access cell is refused, and isn't taken to mean any day.
 - Weekdays may be short or full English names, in any case. A range may run over the weekend, as in `sat-mon`.

@@ -99,7 +99,8 @@ job an end date, and it's only followed that far.
 Both are UTF-8 text, and dates are written as YYYY-MM-DD.
 
 **Customers** is CSV with a header row. It has these columns, in any order, and others are ignored.
-Each customer is on one line, so no cell may have a line break, even inside quotes.
+Spaces and invisible characters around a heading are passed over. Each customer is on one line, so
+no cell may have a line break, even inside quotes.
 
 | Column | Holds |
 |-|-|
@@ -185,8 +186,7 @@ that. The spelling of the weekdays, and printing a later date, are only tested.
   No end date is before its customer's start.
 
 Finding the columns is only tested. **If the heading `end` isn't recognized, nobody has an end date,
-and there's no warning.** That happens with `end date`, or with a no-break space beside `end` (see
-REVIEWS.md).
+and there's no warning.** That happens with `end date`.
 
 The rest is only tested too: opening the files, splitting the rain file into lines, handing each row
 in turn to the code that reads it, reading lists of weekdays and the options, and accepting a good

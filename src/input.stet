@@ -127,7 +127,7 @@ fn read_customer_rows(text: Str, needs_minutes: Bool) -> List<Customer> {
 }
 
 fn find_columns(header: [Text], needs_minutes: Bool, line: Int) -> Columns {
-  headings = header.map(each => each.trim().lower_ascii())
+  headings = header.map(each => unicode.trim_where(each, is_unseen).lower_ascii())
   Columns {
     name: find_column(headings, "name", line),
     start: find_column(headings, "start", line),
@@ -137,6 +137,9 @@ fn find_columns(header: [Text], needs_minutes: Bool, line: Int) -> Columns {
     end: if headings.has("end") { find_column(headings, "end", line) } else { none },
   }
 }
+
+// A heading that's pasted from a web page or an email can bring these with it.
+fn is_unseen(char: Char) -> Bool { char.is_space() or unicode.is_default_ignorable(char) }
 
 fn find_column(headings: [Text], name: Str, line: Int) -> Size {
   if headings.count(heading => heading == name) > 1 {
