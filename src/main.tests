@@ -481,6 +481,22 @@ test "an unseen character doesn't tell two columns of end dates apart" with scen
   )
 }
 
+test "a column headed End Date is refused if none is headed end" with scenarios {
+  expect_refusal(
+    "name,start,weeks,access,End Date\nAsh,2027-01-04,1,any,2027-01-11\n",
+    `customers:1: a column is called "End Date", but end dates need the heading "end"`,
+  )
+}
+
+test "other headings about the end are ignored if there's an end column" with scenarios {
+  customers = """
+    name,start,weeks,access,end reason,end\u{a0}
+    Ash,2027-01-04,1,any,moved house,2027-01-11
+    Birch,2027-01-04,1,any,,
+    """
+  expect_calendar("--from 2027-01-18 --to 2027-01-18", customers, "", "Mon 2027-01-18\n  Birch")
+}
+
 // Runs the command on the world's files.
 fn run_on(world: World, first: Int, last: Int, limit: Limit?) -> CommandResult {
   write_file("customers", world.customers_file())
