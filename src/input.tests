@@ -191,6 +191,70 @@ test "an end date is read with or without minutes, and a blank cell means that t
   expect parse_customers(text, each(false, true)).map(each => each.end) == [3, 1, none, none]
 }
 
+// Whether end, ends or enddate is in the heading with none of the letters a to z on either side.
+fn model_mentions_end(heading: Str) -> Bool {
+  bytes = " {heading} ".lower_ascii().into_bytes()
+  for at in 1..bytes.size {
+    for word in ["end", "ends", "enddate"] {
+      is_there = bytes[at..].starts_with(word)
+      if is_there and not bytes[at - 1].is_letter() and not bytes[at + word.size].is_letter() {
+        return true
+      }
+    }
+  }
+
+  false
+}
+
+expect ["end_date", "Contract ends", "EndDate", "end2", "endé"].all(model_mentions_end)
+expect not ["weekend", "friend of", "ending", "enddates", "leaving", ""].any(model_mentions_end)
+
+const heading_parts: [Str; 12] = [
+  "end",
+  "END",
+  "s",
+  "Date",
+  "week",
+  "z",
+  "A",
+  " ",
+  "_",
+  "2",
+  "é",
+  "\u{200b}",
+]
+
+test "without an end column, the first heading that has end as a word is refused" {
+  for one in heading_parts {
+    for two in heading_parts {
+      for three in heading_parts {
+        heading = "{one}{two}{three}"
+        others = [Column { heading, cell: "1970-01-09" }, Column { heading: "Ends ", cell: "" }]
+        refused = if model_mentions_end(heading) { heading[..] } else { "Ends " }
+        expected = if model_heading(heading) == "end" {
+          "no mistake"
+        } else {
+          "2: a column is called \"{refused}\", but end dates need the heading \"end\""
+        }
+
+        expect (heading, customer_mistake("\n" + file_of(anns_columns + others)))
+          == (heading, expected)
+      }
+    }
+  }
+}
+
+test "other headings are ignored if there's an end column, or none has end as a word" (
+  parts: List<u8>,
+) {
+  heading = parts.map(part => heading_parts[part % 12]).join("")
+  if model_heading(heading) == "end" { return }
+
+  other: List<Column> = [Column { heading, cell: "1970-01-03" }]
+  expect parse_customers(file_of(other + leavers_columns), needs_minutes: true) == [leaver]
+  expect (line_of_mistake(file_of(other + anns_columns)) == 1) == model_mentions_end(heading)
+}
+
 test "an end has to be a date" {
   end = each("2027-02-29", "11/1/2027", "never", "-", "10000-01-01")
   expect customer_mistake(ending_header + "Ann,2027-01-04,1,any,{end}")
@@ -361,20 +425,23 @@ fn model_access(text: Str) -> days.Weekdays? {
   if access.size > 0 { access } else { none }
 }
 
+fn model_heading(cell: Str) -> Text {
+  unicode.trim_where(cell, char => unseen_chars.has(char)).lower_ascii()
+}
+
 // Returns a file's customers, or none if it has a mistake. It shares only libraries with the real
 // code.
 fn model_customers(text: Str, needs_minutes: Bool = false) -> List<Customer>? {
   rows = csv.rows(text, ',') catch _ { return none }
   if rows.any(row => row.join("").chars.any(char => char is '\r' | '\n')) { return none }
-  names = (try rows.first()).map(
-    name => unicode.trim_where(name, char => unseen_chars.has(char)).lower_ascii()
-  )
+  names = (try rows.first()).map(name => model_heading(name))
   needed: [Str; 4] = ["name", "start", "weeks", "access"]
   if needed.any(name => names.count(other => other == name) > 1) { return none }
   (name_at, start_at) = (try names.find("name"), try names.find("start"))
   (weeks_at, access_at) = (try names.find("weeks"), try names.find("access"))
   if needs_minutes and names.count(name => name == "minutes") != 1 { return none }
   if names.count(name => name == "end") > 1 { return none }
+  if not names.has("end") and names.any(name => model_mentions_end(name)) { return none }
 
   var customers = List<Customer>()
   for row in rows[1..] {
