@@ -61,6 +61,12 @@ A calendar that starts after the end date doesn't mention the customer. Giving a
 changes the round of that day or an earlier one. The row is still checked as any other, and its name
 can't be used again.
 
+**The heading has to be `end`.** If no column has it, the file is refused if a heading has `end`,
+`ends` or `enddate` as a word, in any case. A word is an unbroken run of the letters a to z, so
+`End Date`, `end_date` and `Contract ends` are refused, and `weekend` isn't. **Any other heading,
+such as `leaving`, is ignored without a warning,** and then nobody has an end date. If there is an
+`end` column, others such as `end reason` are ignored too.
+
 ## Limiting a day's work
 
 Add `--day-limit MINUTES`, a whole number from 1 to 1440, and give the customers' file a `minutes`
@@ -185,8 +191,8 @@ that. The spelling of the weekdays, and printing a later date, are only tested.
 - If the `end` column is found, each customer has the end date in their cell, or none if it's blank.
   No end date is before its customer's start.
 
-Finding the columns is only tested. **If the heading `end` isn't recognized, nobody has an end date,
-and there's no warning.** That happens with `end date`.
+Finding the columns is only tested. That includes passing over what's around a heading, and refusing
+one such as `End Date`.
 
 The rest is only tested too: opening the files, splitting the rain file into lines, handing each row
 in turn to the code that reads it, reading lists of weekdays and the options, and accepting a good

@@ -134,7 +134,7 @@ fn find_columns(header: [Text], needs_minutes: Bool, line: Int) -> Columns {
     weeks: find_column(headings, "weeks", line),
     access: find_column(headings, "access", line),
     minutes: if needs_minutes { find_column(headings, "minutes", line) } else { none },
-    end: if headings.has("end") { find_column(headings, "end", line) } else { none },
+    end: find_end_column(header, headings, line),
   }
 }
 
@@ -148,6 +148,21 @@ fn find_column(headings: [Text], name: Str, line: Int) -> Size {
 
   headings.find_where(heading => heading == name)
     else fail Mistake { line, message: "the header has no column called \"{name}\"" }
+}
+
+// This column may be left out, so under another heading its dates would be lost without a word.
+fn find_end_column(header: [Text], headings: [Text], line: Int) -> Size? {
+  if headings.has("end") { return find_column(headings, "end", line) }
+
+  misnamed = try header.first_where(heading => mentions_end(heading))
+  message = "a column is called \"{misnamed}\", but end dates need the heading \"end\""
+  fail Mistake { line, message }
+}
+
+fn mentions_end(heading: Str) -> Bool {
+  unicode
+    .split_where(heading.lower_ascii(), char => char is not 'a'..='z')
+    .any(word => word is "end" | "ends" | "enddate")
 }
 
 // Two stray quotes, such as ditto marks, are valid CSV for a single cell that takes in every

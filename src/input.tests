@@ -214,7 +214,7 @@ const heading_parts: [Str; 12] = [
   "END",
   "s",
   "Date",
-  "week",
+  "fri",
   "z",
   "A",
   " ",
