@@ -497,6 +497,31 @@ test "other headings about the end are ignored if there's an end column" with sc
   expect_calendar("--from 2027-01-18 --to 2027-01-18", customers, "", "Mon 2027-01-18\n  Birch")
 }
 
+test "a missing quote is reported on its own line, and not on the next with a quote"
+    with scenarios {
+  customers = """
+    name,start,weeks,access
+    "Ash, 1 Elm Road,2027-01-04,1,any
+    Birch,2027-01-04,1,any
+    "Cedar, 3 Oak Road",2027-01-04,1,any
+    """
+  expect_refusal(customers, "customers:2: a quote isn't closed")
+}
+
+test "a missing quote in the header is reported there" with scenarios {
+  expect_refusal(
+    "name,start,weeks,\"access\n\"Cedar, 3 Oak Road\",2027-01-04,1,any\n",
+    "customers:1: a quote isn't closed",
+  )
+}
+
+test "a missing quote is mentioned even if another quoted cell follows on its line" with scenarios {
+  expect_refusal(
+    "name,start,weeks,access\n\"Ash, 1 Elm Road,2027-01-04,1,\"mon, tue\"\n",
+    "customers:2: there's text after a cell's closing quote, or a quote isn't closed",
+  )
+}
+
 // Runs the command on the world's files.
 fn run_on(world: World, first: Int, last: Int, limit: Limit?) -> CommandResult {
   write_file("customers", world.customers_file())
