@@ -527,6 +527,67 @@ test "blank lines above a customers' file move any mistake down with it" {
   }
 }
 
+// Returns the first line that can't be the last of a good file. Blank lines above the header are
+// no mistake.
+fn first_bad_line(text: Str) -> Int? {
+  var head = ""
+  for index, line in text.split('\n').list() {
+    head.add(line)
+    if head.size < text.size { head.add("\n") }
+    if head.lines().any(each => each != "") and model_customers(head) is none { return index + 1 }
+  }
+
+  none
+}
+
+test "a damaged customers' file is refused at its first bad line" {
+  for text in damaged_copies(sample).filter(each => each != "") {
+    expect (text, line_of_mistake(text)) == (text, first_bad_line(text))
+  }
+}
+
+// What follows the name on a line, which may be good, have an open quote, or have another mistake.
+table Tail      | text: Str                       | is_open: Bool {
+  plain         | `,2027-01-04,1,any,`            | false
+  quoted        | `,2027-01-04,1,"mon,tue",""""`  | false
+  quoted_comma  | `,2027-01-04,1,any,","`         | false
+  bad_date      | `,2027-02-30,1,any,`            | false
+  too_short     | `,2027-01-04,1,"any"`           | false
+  after_quote   | `,2027-01-04,1,"mon"x,`         | false
+  lone_cr       | ",2027-01-04,1,any,\rx"         | false
+  open          | `,2027-01-04,1,"mon,tue,`       | true
+  open_doubled  | `,2027-01-04,1,any,"5"" pipe`   | true
+  open_and_pair | `,2027-01-04,1,"mon,tue,"a, b"` | true
+  ditto         | `,2027-01-04,1,any,"`           | true
+  unopened      | `,2027-01-04,1,mon",`           | true
+}
+
+data Line { tail: Tail, is_name_quoted: Bool, is_after_blank: Bool, has_cr: Bool }
+
+test "the first bad line is reported, and an open quote is called one, whatever follows" (
+  lines: List<Line>,
+  is_header_open: Bool,
+) {
+  var text: Text = if is_header_open {
+    `name,start,weeks,access,"note`
+  } else {
+    `name,start,weeks,access,"note"`
+  }
+
+  var open_lines: List<Int> = if is_header_open { [1] } else { [] }
+  for id, line in lines {
+    text.add((if line.has_cr { "\r\n" } else { "\n" }).repeat(1 + Int(line.is_after_blank)))
+    text.add(if line.is_name_quoted { "\"C{id}, Elm Road\"" } else { "C{id}" })
+    text.add(line.tail.text)
+    if line.tail.is_open { open_lines.push(text.count("\n") + 1) }
+  }
+
+  bad_line = first_bad_line(text)
+  expect (text, line_of_mistake(text)) == (text, bad_line)
+  expect (text, customer_mistake(text).contains("a quote isn't closed"))
+    == (text, bad_line is some(line) and open_lines.has(line))
+}
+
 // How one line of a file departs from "C1,town,2027-01-04,1,any,pays,phone".
 data Slips { ditto_at: u8?, mistyped_at: u8?, left_out_at: u8? }
 
