@@ -17,6 +17,7 @@
 10. Nobody is on a day's round after their end date, and no visit falls due after it.
 11. Giving a customer an end date never changes the round of that day or of any earlier one, with or without a limit.
 12. Spaces and invisible characters around a heading never change the calendar.
+13. A mistake in my customers' file is never blamed on a correct row.
 
 ## Other rules
 - Names that differ only in case or in the spaces around them count as the same customer, and are refused. So is a name with a control character.
@@ -29,5 +30,7 @@
 - Minutes are written as weeks are, so `030` and `+30` mean 30, and `30.0` is refused.
 - A customer with no access on any working day isn't refused, and has every visit reported as missed.
 - Only the first mistake in the files is reported, and then no calendar is printed.
+- A quote that isn't closed on its own line is reported on that line, whatever follows. Where a line's odd quote could also be a stray one, the message gives both readings.
+- A file that isn't UTF-8 is refused as a whole, with no line, before any other mistake in it.
 - If several things are in the way on a regular date, the reason shown is a day off first, then no access, then rain.
 - Any of Unicode's line breaks ends a line of the rain file, and none may be in a customer's cell. The customers' rows have to end in LF or CR LF.

@@ -196,8 +196,8 @@ one such as `End Date`.
 
 The rest is only tested too: opening the files, splitting the rain file into lines, handing each row
 in turn to the code that reads it, reading lists of weekdays and the options, and accepting a good
-customers' file. So is refusing names that differ only in case, and refusing line breaks other than
-LF and CR in a cell.
+customers' file. So is refusing names that differ only in case, refusing line breaks other than
+LF and CR in a cell, and the line that's given for a mistake in the customers' file.
 
 **The tests** use examples, compare the whole output with a separate day-by-day model on generated
 inputs, and set two printed calendars side by side, with and without a limit. They damage a sample

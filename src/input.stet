@@ -48,9 +48,27 @@ pub fn parse_customers(text: Str, needs_minutes: Bool = false) -> List<Customer>
     every customer in result { (customer.minutes is not none) == needs_minutes }
   }
 
-  read_customer_rows(text, needs_minutes) catch csv.ParseError(e) {
-    fail Mistake { line: e.line, message: "{e.kind.message()}" }
+  read_customer_rows(text, needs_minutes) catch csv.ParseError(e) { fail csv_mistake(text, e) }
+}
+
+// The CSV reader follows an open quote onto later lines, and may only fail on one that's correct.
+// Each row that was accepted is on one line, so the first line with an odd quote begins the bad
+// row.
+fn csv_mistake(text: Str, error: csv.ParseError) -> Mistake {
+  reason = "{error.kind.message()}"
+  for index, each in text.lines().first_items(error.line) {
+    if each.count("\"") % 2 == 0 { continue }
+
+    line = index + 1
+    if line < error.line or error.kind is :unclosed_quote {
+      return Mistake { line, message: "a quote isn't closed" }
+    }
+
+    // A later cell's opening quote may have been taken for the one that's missing.
+    return Mistake { line, message: "{reason}, or a quote isn't closed" }
   }
+
+  Mistake { line: error.line, message: reason }
 }
 
 fn read_customer_rows(text: Str, needs_minutes: Bool) -> List<Customer> {
