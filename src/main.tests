@@ -522,6 +522,31 @@ test "a missing quote is mentioned even if another quoted cell follows on its li
   )
 }
 
+test "a Turkish name can't be entered again in capitals" with scenarios {
+  expect_refusal(
+    "name,start,weeks,access\nMrs Yılmaz,2027-01-04,1,any\nMRS YILMAZ,2027-01-04,1,any\n",
+    `customers:3: "MRS YILMAZ" is already on line 2`,
+  )
+}
+
+test "a Turkish name in capitals can't be entered again in small letters" with scenarios {
+  expect_refusal(
+    "name,start,weeks,access\nİPEK,2027-01-04,1,any\nBirch,2027-01-04,1,any\nipek,2027-01-04,1,any\n",
+    `customers:4: "ipek" is already on line 2`,
+  )
+}
+
+test "other accents tell names apart, and names are printed as they were written" with scenarios {
+  customers = """
+    name,start,weeks,access,weekend,friend of
+    Mrs Yılmaz,2027-01-04,1,any,no,
+    René,2027-01-04,1,any,,Rene
+    Rene,2027-01-04,1,any,yes,
+    """
+  calendar = "Mon 2027-01-04\n  Mrs Yılmaz\n  René\n  Rene"
+  expect_calendar("--from 2027-01-04 --to 2027-01-04", customers, "", calendar)
+}
+
 // Runs the command on the world's files.
 fn run_on(world: World, first: Int, last: Int, limit: Limit?) -> CommandResult {
   write_file("customers", world.customers_file())
