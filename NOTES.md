@@ -18,6 +18,7 @@
 11. Giving a customer an end date never changes the round of that day or of any earlier one, with or without a limit.
 12. Spaces and invisible characters around a heading never change the calendar.
 13. A mistake in my customers' file is never blamed on a correct row.
+14. A name and the same name in capitals are never both accepted.
 
 ## Other rules
 - Names that differ only in case or in the spaces around them count as the same customer, and are refused. So is a name with a control character.

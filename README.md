@@ -128,6 +128,9 @@ that isn't listed counts as dry, so keep old dates in the file: they decide what
   `echo 2027-01-04 >> rain.txt` joins the date to that comment, and the day counts as dry.
 - **Names that only look alike are different customers.** "Ann Lee" with one space, two spaces or a
   no-break space is three people, each with their own visits.
+- **In names, `i`, `I`, `ı` and `İ` count as one letter,** so that a Turkish name can't be entered
+  again in capitals. `Kır` and `Kir` therefore need an address to tell them apart. Other accents do
+  tell names apart, even where capitals leave them off, and names are printed as you wrote them.
 - **The last of a repeated option counts.** `--work-days mon --work-days tue` makes Monday a day off.
 
 ## What's proved, and what's tested
@@ -196,7 +199,7 @@ one such as `End Date`.
 
 The rest is only tested too: opening the files, splitting the rain file into lines, handing each row
 in turn to the code that reads it, reading lists of weekdays and the options, and accepting a good
-customers' file. So is refusing names that differ only in case, refusing line breaks other than
+customers' file. So is refusing names that differ only in case or in the kind of `i`, refusing line breaks other than
 LF and CR in a cell, and the line that's given for a mistake in the customers' file.
 
 **The tests** use examples, compare the whole output with a separate day-by-day model on generated

@@ -106,7 +106,7 @@ fn read_customer_rows(text: Str, needs_minutes: Bool) -> List<Customer> {
     invariant is_as_parsed(customers)
     invariant every each in customers { is_one_line(each.name) }
     invariant every each in customers {
-      unicode.name_key(each.name) returns _ and lines_by_name.has(unicode.name_key(each.name))
+      name_key(each.name) returns _ and lines_by_name.has(name_key(each.name))
     }
 
     // A repeated name would have had a key that was already in lines_by_name.
@@ -131,7 +131,7 @@ fn read_customer_rows(text: Str, needs_minutes: Bool) -> List<Customer> {
 
     // A row that was entered twice would put each of its visits on the round twice.
     customer = parse_customer(reader.row, columns, reader.line)
-    key = unicode.name_key(customer.name)
+    key = name_key(customer.name)
     if lines_by_name.get(key) is some(earlier) {
       message = "\"{customer.name}\" is already on line {earlier}"
       fail Mistake { line: reader.line, message }
@@ -142,6 +142,31 @@ fn read_customer_rows(text: Str, needs_minutes: Bool) -> List<Customer> {
   }
 
   customers
+}
+
+const dot_above: Char = '\u{307}'
+
+// Names with the same key are one customer. Turkish pairs ı with I and i with İ, and the file
+// doesn't say what language a name is in, so all four are one letter.
+fn name_key(name: Str) -> Text {
+  var key = "", is_on_i = false
+
+  // This gives small letters with their accents apart, so İ comes as an i and then a dot.
+  for char in unicode.nfd(unicode.name_key(name)).chars {
+    if is_on_i and char == dot_above { continue }
+
+    letter: Char = if char == 'ı' { 'i' } else { char }
+    is_on_i = letter == 'i' or (is_on_i and is_clear_of_dot(letter))
+    key.push_char(letter)
+  }
+
+  key
+}
+
+// Whether this is an accent that can be typed before or after a dot above, as one below the letter
+// can. A dot that follows it is then still the letter's own.
+fn is_clear_of_dot(char: Char) -> Bool {
+  unicode.nfd("{char}{dot_above}") == unicode.nfd("{dot_above}{char}")
 }
 
 fn find_columns(header: [Text], needs_minutes: Bool, line: Int) -> Columns {
