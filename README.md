@@ -37,6 +37,10 @@ A calendar covers each visit that's still owed on one of its days, even if it wa
 missed visit counts as owed until the next is due or the customer's end date has passed, and an
 earlier one is listed under "Missed, and was due before this period".
 
+**Whenever you add rain, print again from the wet day,** or from the earliest if you add several. A
+calendar that you printed in advance doesn't know of the rain, and next week's may have no word of a
+visit that was missed for it.
+
 The exit code is 0 if the calendar was printed, even with missed visits, 2 for a mistake in the
 command or a file, and 3 if the calendar couldn't be written. A reader that stops early, such as
 `head`, ends the command quietly with 141.

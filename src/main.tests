@@ -547,6 +547,19 @@ test "other accents tell names apart, and names are printed as they were written
   expect_calendar("--from 2027-01-04 --to 2027-01-04", customers, "", calendar)
 }
 
+test "printing again from the wet day shows a visit that the rain has cost" with scenarios {
+  customers = "name,start,weeks,access\nAsh,2027-01-04,1,mon\n"
+  rain = "2027-01-04\n"
+  calendar = """
+    Mon 2027-01-04: rained off
+
+    Missed
+      Ash - due Mon 2027-01-04 (rain), no suitable day before Mon 2027-01-11
+    """
+  expect_calendar("--from 2027-01-04 --to 2027-01-04", customers, rain, calendar)
+  expect_calendar("--from 2027-01-11 --to 2027-01-11", customers, rain, "Mon 2027-01-11\n  Ash")
+}
+
 // Runs the command on the world's files.
 fn run_on(world: World, first: Int, last: Int, limit: Limit?) -> CommandResult {
   write_file("customers", world.customers_file())
