@@ -1,8 +1,7 @@
 # Notes
 
 ## Open questions
-- **Is this how you want to hear of a leaver's last visit that can't be made by their end date?** It's reported as missed, in the usual words, with the day after the end date as the limit: "no suitable day before Tue 2027-01-12" for an end of Monday the 11th. A calendar that starts after the end date doesn't mention it, since nothing is owed by then.
-- **Is it all right that a leaver gets no priority for room?** With a limit, their last visit takes its turn by the date when the next would have been due, so it can be missed while someone who could have waited goes first. Trying it sooner would change rounds before the end date, which rule 11 forbids.
+None.
 
 ## Rules that must always hold
 1. No visit vanishes: each is on a day's round, or I'm told that it's moved past the period or missed.
@@ -25,6 +24,7 @@
 - Headings may be in any case. Ignored columns may share one, but those that are read may not. `minutes` is read only if there's a limit.
 - If a heading is quoted, any spaces or invisible characters have to be inside the quotes. Outside them, as beside any quoted cell, they get the file refused.
 - An `end` cell that holds only spaces is blank, so that customer has no end date.
+- A leaver gets no priority for room, so their last visit can be missed while someone who could have waited goes first.
 - A blank access cell is refused, and isn't taken to mean any day.
 - Weekdays may be short or full English names, in any case. A range may run over the weekend, as in `sat-mon`.
 - A cycle is at most 521,775 weeks, which is the length of the calendar.

@@ -32,6 +32,7 @@ prints
 The period includes both dates. The working days are Monday to Friday, unless you add an option such
 as `--work-days tue-sat` or `--work-days mon,wed-fri`. A day's stops are in the order of the
 customers' file. A regular date that's a day off or has no access moves just as a wet one does.
+Changed working days are applied to past days too, and can change what's still owed.
 
 A calendar covers each visit that's still owed on one of its days, even if it was due earlier. A
 missed visit counts as owed until the next is due or the customer's end date has passed, and an
