@@ -149,10 +149,12 @@ const dot_above: Char = '\u{307}'
 // Names with the same key are one customer. Turkish pairs ı with I and i with İ, and the file
 // doesn't say what language a name is in, so all four are one letter.
 fn name_key(name: Str) -> Text {
-  var key = "", is_on_i = false
+  folded = unicode.name_key(name)
+  if folded.is_ascii() { return folded }  // Most names are, and this is quicker.
 
-  // This gives small letters with their accents apart, so İ comes as an i and then a dot.
-  for char in unicode.nfd(unicode.name_key(name)).chars {
+  // With the accents apart from their letters, İ comes as an i and then a dot.
+  var key = "", is_on_i = false
+  for char in unicode.nfd(folded).chars {
     if is_on_i and char == dot_above { continue }
 
     letter: Char = if char == 'ı' { 'i' } else { char }
