@@ -204,12 +204,15 @@ one such as `End Date`.
 
 The rest is only tested too: opening the files, splitting the rain file into lines, handing each row
 in turn to the code that reads it, reading lists of weekdays and the options, and accepting a good
-customers' file. So is refusing names that differ only in case or in the kind of `i`, refusing line breaks other than
-LF and CR in a cell, and the line that's given for a mistake in the customers' file.
+customers' file. So is refusing names that differ only in case or in the kind of `i`, refusing line
+breaks other than LF and CR in a cell, and the line that's given for a mistake in the customers'
+file.
 
 **The tests** use examples, compare the whole output with a separate day-by-day model on generated
 inputs, and set two printed calendars side by side, with and without a limit. They damage a sample
 of each file at every position, and compare what's read with a separate model. They also draw
-customers' files that are good, that have other columns, or that have several slips. Scripts run the
-built program on 20,000 customers, on the whole of the years 0 to 9999, with a limit on twenty years
-of 2,000 customers, with thousands of leavers, and with an output that can't be written.
+customers' files that are good, that have other columns, or that have several slips, and check the
+line that's blamed. They put each of Unicode's spaces and invisible characters around the headings,
+and set each letter beside its capital. Scripts run the built program on 20,000 customers, on the
+whole of the years 0 to 9999, with a limit on twenty years of 2,000 customers, with thousands of
+leavers, and with an output that can't be written.

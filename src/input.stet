@@ -52,8 +52,7 @@ pub fn parse_customers(text: Str, needs_minutes: Bool = false) -> List<Customer>
 }
 
 // The CSV reader follows an open quote onto later lines, and may only fail on one that's correct.
-// Each row that was accepted is on one line, so the first line with an odd quote begins the bad
-// row.
+// The rows that it read before each took one line, so their quotes come in pairs.
 fn csv_mistake(text: Str, error: csv.ParseError) -> Mistake {
   reason = "{error.kind.message()}"
   for index, each in text.lines().first_items(error.line) {
