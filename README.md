@@ -83,7 +83,8 @@ ask for:
 2. Any other visit waits. After a day's regular visits are counted, the waiting visits that it suits
    are tried one at a time. The one whose next regular date is soonest goes first. Ties go to the
    earlier original date, and then to the order of the customers' file. A leaver's turn is the one
-   that they'd have had without an end date.
+   that they'd have had without an end date, so their last visit can be missed while someone who
+   could have waited goes first.
 3. A visit is put on the day if the total would then be at most the limit. Otherwise it goes on
    waiting, and those after it are still tried. One that's longer than the limit can't be moved.
 4. A visit that's still waiting when the next falls due, or after the end date, is missed.
