@@ -1,72 +1,83 @@
 // These tests run the real main on a simulated machine.
-import server/scenarios { CommandResult, run_command, start_command, write_file }
+import server/scenarios { CommandResult, run_command, start_command }
 import ./model { Client, Limit, Offset, World }
 
-const weekend = "customers rain --from 2027-01-08 --to 2027-01-10"
+with scenarios
 
-// Runs a test's commands on a machine where Ann's visit on Friday was rained off.
-fn with_tool(scene: fn()) {
-  customers = "name,start,weeks,access\nAnn,2027-01-08,1,any\n"
-  files = [("customers", customers[..]), ("rain", "2027-01-08\n")]
-  scenarios.run(main, autostart: false, files: files.map(x => (x.0, x.1.bytes)), scene)
+// Runs a test's commands on a machine that has these two files.
+fn with_files(customers: [u8], rain: [u8], scene: fn()) {
+  scenarios.run(main, autostart: false, files: [("customers", customers), ("rain", rain)], scene)
+}
+
+fn run_on(options: Str, customers: [u8], rain: [u8]) -> CommandResult {
+  var outcome: CommandResult? = none
+  with_files(customers, rain, () => { outcome = run_command("customers rain {options}") })
+  outcome else panic("the command didn't run")
+}
+
+// Runs the command on these files, and expects it to print just this calendar.
+fn expect_calendar(options: Str, customers: Str, rain: Str, calendar: Str) {
+  expect run_on(options, customers, rain) == CommandResult { stdout: "{calendar}\n" }
+}
+
+// Runs the command on these files, and expects it to be refused with just this message.
+fn expect_refusal(customers: Str, message: Str, rain: Str = ann_rain, options: Str = weekend) {
+  expect run_on(options, customers, rain) == refusal(message)
 }
 
 fn refusal(message: Str) -> CommandResult {
   CommandResult { exit_code: 2, stderr: "rounds: {message}\n" }
 }
 
-test "the working days are Monday to Friday unless others are given" with scenarios {
-  with_tool(() => {
-    expect run_command(weekend) == CommandResult {
-      stdout: """
-        Fri 2027-01-08: rained off
-        Sat 2027-01-09: day off
-        Sun 2027-01-10: day off
+// Ann's visit on Friday was rained off.
+const ann = "name,start,weeks,access\nAnn,2027-01-08,1,any\n"
+const ann_rain = "2027-01-08\n"
+const weekend = "--from 2027-01-08 --to 2027-01-10"
 
-        Moved past the end of this period
-          Ann - moved from Fri 2027-01-08 (rain) to Mon 2027-01-11
+test "the working days are Monday to Friday unless others are given" {
+  usual = """
+    Fri 2027-01-08: rained off
+    Sat 2027-01-09: day off
+    Sun 2027-01-10: day off
 
-        """,
-    }
+    Moved past the end of this period
+      Ann - moved from Fri 2027-01-08 (rain) to Mon 2027-01-11
+    """
+  expect_calendar(weekend, ann, ann_rain, usual)
 
-    expect run_command("{weekend} --work-days tue-sat") == CommandResult {
-      stdout: """
-        Fri 2027-01-08: rained off
-        Sat 2027-01-09
-          Ann - moved from Fri 2027-01-08 (rain)
-        Sun 2027-01-10: day off
-
-        """,
-    }
-  })
+  with_saturday = """
+    Fri 2027-01-08: rained off
+    Sat 2027-01-09
+      Ann - moved from Fri 2027-01-08 (rain)
+    Sun 2027-01-10: day off
+    """
+  expect_calendar("{weekend} --work-days tue-sat", ann, ann_rain, with_saturday)
 }
 
-test "a bad file is named, and no calendar is printed" with scenarios {
-  with_tool(() => {
-    expect run_command("customers lost --from 2027-01-08 --to 2027-01-10")
-      == refusal("lost: no such file or folder")
-    write_file("rain", "2027-01-08\nsoon\n")
-    expect run_command(weekend)
-      == refusal(`rain:2: expected a date such as 2027-01-04, but found "soon"`)
-    write_file("customers", "name,start,weeks,access\n,2027-01-08,1,any\n")
-    expect run_command(weekend) == refusal("customers:2: the name is blank")
+test "a bad file is named, and no calendar is printed" {
+  with_files(ann, ann_rain, () => {
+    expect run_command("customers lost {weekend}") == refusal("lost: no such file or folder")
   })
+
+  rain = "2027-01-08\nsoon\n"
+  expect_refusal(ann, `rain:2: expected a date such as 2027-01-04, but found "soon"`, rain)
+  expect_refusal(
+    "name,start,weeks,access\n,2027-01-08,1,any\n",
+    "customers:2: the name is blank",
+    rain,
+  )
 }
 
-test "a file that isn't UTF-8 is refused" with scenarios {
+test "a file that isn't UTF-8 is refused" {
   file = each("customers", "rain")
-  with_tool(() => {
-    contents = if file == "rain" {
-      "# Caf"
-    } else {
-      "start,weeks,access,name\n2027-01-08,1,any,Caf"
-    }
+  outcome = if file == "rain" {
+    run_on(weekend, ann, concat(["# Caf", [0xe9]]))
+  } else {
+    run_on(weekend, concat(["start,weeks,access,name\n2027-01-08,1,any,Caf", [0xe9]]), ann_rain)
+  }
 
-    write_file(file, concat([contents, [0xe9]]))
-    outcome = run_command(weekend)
-    expect outcome.exit_code == 2 and outcome.stdout == ""
-    expect outcome.stderr.starts_with("rounds: {file}: ") and outcome.stderr.contains("UTF-8")
-  })
+  expect outcome.exit_code == 2 and outcome.stdout == ""
+  expect outcome.stderr.starts_with("rounds: {file}: ") and outcome.stderr.contains("UTF-8")
 }
 
 table BadCommand | arguments: Str                                     | complaint: Str {
@@ -77,33 +88,24 @@ table BadCommand | arguments: Str                                     | complain
   bad_weekday    | "customers rain --from 2027-01-08 --to 2027-01-08 --work-days x" | "mon-wed,fri"
 }
 
-test "a bad command line is refused" with scenarios {
+test "a bad command line is refused" {
   command = each(BadCommand.all)
-  with_tool(() => {
+  with_files(ann, ann_rain, () => {
     outcome = run_command(command.arguments)
     expect outcome.exit_code == 2 and outcome.stdout == ""
     expect outcome.stderr.lines()[0].contains(command.complaint)
   })
 }
 
-test "a reader that goes away ends the tool with 141" with scenarios {
-  with_tool(() => {
-    process = start_command(weekend)
+test "a reader that goes away ends the tool with 141" {
+  with_files(ann, ann_rain, () => {
+    process = start_command("customers rain {weekend}")
     process.close_output()
     expect process.wait_for_exit(1m) == 141
   })
 }
 
-// Runs the command on these files, and expects it to print just this calendar.
-fn expect_calendar(options: Str, customers: Str, rain: Str, calendar: Str) {
-  with_tool(() => {
-    write_file("customers", customers)
-    write_file("rain", rain)
-    expect run_command("customers rain {options}") == CommandResult { stdout: "{calendar}\n" }
-  })
-}
-
-test "a backlog is spread over the days that have room" with scenarios {
+test "a backlog is spread over the days that have room" {
   customers = """
     name,start,weeks,access,minutes
     Ash,2027-01-04,6,any,60
@@ -130,7 +132,7 @@ test "a backlog is spread over the days that have room" with scenarios {
   expect_calendar("--from 2027-01-04 --to 2027-01-08 --day-limit 120", customers, rain, calendar)
 }
 
-test "of two visits that are next due together, the older goes first" with scenarios {
+test "of two visits that are next due together, the older goes first" {
   customers = """
     name,start,weeks,access,minutes
     Ash,2027-01-05,1,any,60
@@ -149,7 +151,7 @@ test "of two visits that are next due together, the older goes first" with scena
   expect_calendar("--from 2027-01-06 --to 2027-01-08 --day-limit 60", customers, rain, calendar)
 }
 
-test "a visit that never finds room is missed" with scenarios {
+test "a visit that never finds room is missed" {
   customers = """
     name,start,weeks,access,minutes
     Ash,2027-01-04,1,mon-tue,10
@@ -174,7 +176,7 @@ test "a visit that never finds room is missed" with scenarios {
   expect_calendar("--from 2027-01-04 --to 2027-01-06 --day-limit 120", customers, rain, calendar)
 }
 
-test "the days before and after the period are filled too" with scenarios {
+test "the days before and after the period are filled too" {
   customers = """
     name,start,weeks,access,minutes
     Ash,2026-12-25,4,fri,40
@@ -197,7 +199,7 @@ test "the days before and after the period are filled too" with scenarios {
   expect_calendar("--from 2027-01-07 --to 2027-01-08 --day-limit 60", customers, rain, calendar)
 }
 
-test "without a limit, the minutes are ignored" with scenarios {
+test "without a limit, the minutes are ignored" {
   customers = """
     name,start,weeks,access,minutes
     Ash,2027-01-04,6,any,an hour
@@ -220,30 +222,25 @@ test "without a limit, the minutes are ignored" with scenarios {
   expect_calendar("--from 2027-01-04 --to 2027-01-05", customers, rain, calendar)
 }
 
-test "with a limit, everyone needs their minutes" with scenarios {
-  with_tool(() => {
-    expect run_command("{weekend} --day-limit 120")
-      == refusal(`customers:1: the header has no column called "minutes"`)
-    write_file(
-      "customers",
-      "name,start,weeks,access,Minutes\nAsh,2027-01-04,1,any,30\nBirch,2027-01-04,1,any,\n",
-    )
-    expect run_command("{weekend} --day-limit 120")
-      == refusal(`customers:3: expected a number of minutes from 1 to 1440, but found ""`)
-  })
+test "with a limit, everyone needs their minutes" {
+  options = "{weekend} --day-limit 120"
+  expect_refusal(ann, `customers:1: the header has no column called "minutes"`, options: options)
+  expect_refusal(
+    "name,start,weeks,access,Minutes\nAsh,2027-01-04,1,any,30\nBirch,2027-01-04,1,any,\n",
+    `customers:3: expected a number of minutes from 1 to 1440, but found ""`,
+    options: options,
+  )
 }
 
-test "a limit is a whole number of minutes up to a day" with scenarios {
+test "a limit is a whole number of minutes up to a day" {
   limit = each("0", "-1", "1441", "60.0", "6h", "")
-  with_tool(() => {
-    write_file("customers", "name,start,weeks,access,minutes\nAsh,2027-01-04,1,any,30\n")
-    outcome = run_command("{weekend} --day-limit={limit}")
-    expect outcome.exit_code == 2 and outcome.stdout == ""
-    expect outcome.stderr.lines()[0].contains("--day-limit")
-  })
+  customers = "name,start,weeks,access,minutes\nAsh,2027-01-04,1,any,30\n"
+  outcome = run_on("{weekend} --day-limit={limit}", customers, ann_rain)
+  expect outcome.exit_code == 2 and outcome.stdout == ""
+  expect outcome.stderr.lines()[0].contains("--day-limit")
 }
 
-test "the last of two limits counts" with scenarios {
+test "the last of two limits counts" {
   expect_calendar(
     "--from 2027-01-04 --to 2027-01-04 --day-limit 1 --day-limit 1440",
     customers: "name,start,weeks,access,minutes\nAsh,2027-01-04,1,any,30\n",
@@ -252,7 +249,7 @@ test "the last of two limits counts" with scenarios {
   )
 }
 
-test "a leaver is visited up to their end date, and the others carry on" with scenarios {
+test "a leaver is visited up to their end date, and the others carry on" {
   customers = """
     name,start,weeks,access,end
     Ash,2027-01-04,1,any,2027-01-11
@@ -284,7 +281,7 @@ test "a leaver is visited up to their end date, and the others carry on" with sc
   expect_calendar("--from 2027-01-04 --to 2027-01-18", customers, rain, calendar)
 }
 
-test "an end date needn't be a regular date or a working day, and may be the start" with scenarios {
+test "an end date needn't be a regular date or a working day, and may be the start" {
   customers = """
     End,name,start,weeks,access
     2027-01-10,Ash,2027-01-04,1,any
@@ -311,7 +308,7 @@ test "an end date needn't be a regular date or a working day, and may be the sta
   expect_calendar("--from 2027-01-04 --to 2027-01-13", customers, rain, calendar)
 }
 
-test "a leaver's visits move as usual, and none falls due after the end date" with scenarios {
+test "a leaver's visits move as usual, and none falls due after the end date" {
   customers = """
     name,start,weeks,access,end
     Ash,2027-01-04,1,any,2027-01-14
@@ -344,7 +341,7 @@ test "a leaver's visits move as usual, and none falls due after the end date" wi
   expect_calendar("--from 2027-01-04 --to 2027-01-19", customers, rain, calendar)
 }
 
-test "an end date is read with a limit too" with scenarios {
+test "an end date is read with a limit too" {
   customers = """
     name,start,weeks,access,minutes,end
     Ash,2027-01-05,1,any,60,2027-01-08
@@ -369,7 +366,7 @@ test "an end date is read with a limit too" with scenarios {
   expect_calendar("--from 2027-01-04 --to 2027-01-13 --day-limit 60", customers, rain, calendar)
 }
 
-test "a last visit that can't be made by the end date is missed, and says by when" with scenarios {
+test "a last visit that can't be made by the end date is missed, and says by when" {
   customers = """
     name,start,weeks,access,end
     Ash,2027-01-04,1,any,2027-01-04
@@ -391,7 +388,7 @@ test "a last visit that can't be made by the end date is missed, and says by whe
   expect_calendar("--from 2027-01-04 --to 2027-01-04", customers, "2027-01-04", calendar)
 }
 
-test "a leaver found no room only if a day suited by their end date" with scenarios {
+test "a leaver found no room only if a day suited by their end date" {
   customers = """
     name,start,weeks,access,minutes,end
     Ash,2027-01-04,1,any,60,
@@ -412,43 +409,35 @@ test "a leaver found no room only if a day suited by their end date" with scenar
   expect_calendar("--from 2027-01-05 --to 2027-01-06 --day-limit 60", customers, rain, calendar)
 }
 
-// Runs the command on this customers' file, and expects it to be refused with just this message.
-fn expect_refusal(customers: Str, message: Str) {
-  with_tool(() => {
-    write_file("customers", customers)
-    expect run_command("customers rain --from 2027-01-04 --to 2027-01-08") == refusal(message)
-  })
-}
-
-test "an end before the start is refused" with scenarios {
+test "an end before the start is refused" {
   expect_refusal(
     "name,start,weeks,access,end\nAsh,2027-01-04,1,any,\nBirch,2027-01-04,1,any,2027-01-03\n",
     "customers:3: the end date is before the start",
   )
 }
 
-test "an end that isn't a date is refused" with scenarios {
+test "an end that isn't a date is refused" {
   expect_refusal(
     "name,start,weeks,access,end\nAsh,2027-01-04,1,any,2027-02-29\n",
     `customers:2: expected a date such as 2027-01-04, but found "2027-02-29"`,
   )
 }
 
-test "two columns of end dates are refused" with scenarios {
+test "two columns of end dates are refused" {
   expect_refusal(
     "name,start,weeks,access,end,END\nAsh,2027-01-04,1,any,,\n",
     `customers:1: two columns are called "end"`,
   )
 }
 
-test "a leaver's name can't be used again" with scenarios {
+test "a leaver's name can't be used again" {
   expect_refusal(
     "name,start,weeks,access,end\nAsh,2025-01-06,1,any,2025-06-30\nAsh,2027-01-04,1,any,\n",
     `customers:3: "Ash" is already on line 2`,
   )
 }
 
-test "an end date is read with an unseen character beside its heading" with scenarios {
+test "an end date is read with an unseen character beside its heading" {
   unseen = each("\u{a0}", "\u{3000}", "\u{200b}")
   heading = each("end{unseen}", "{unseen}end")
   expect_calendar(
@@ -459,7 +448,7 @@ test "an end date is read with an unseen character beside its heading" with scen
   )
 }
 
-test "every heading may have a mix of unseen characters around it" with scenarios {
+test "every heading may have a mix of unseen characters around it" {
   customers = """
     Name\u{a0},start,weeks,access,minutes\u{200b}, \u{200b}\u{a0}END\u{3000}\u{200e}
     Ash,2027-01-04,1,any,45,2027-01-11
@@ -474,21 +463,21 @@ test "every heading may have a mix of unseen characters around it" with scenario
   expect_calendar("--from 2027-01-18 --to 2027-01-19 --day-limit 60", customers, rain, calendar)
 }
 
-test "an unseen character doesn't tell two columns of end dates apart" with scenarios {
+test "an unseen character doesn't tell two columns of end dates apart" {
   expect_refusal(
     "name,start,weeks,access,end,end\u{200b}\nAsh,2027-01-04,1,any,,2027-01-11\n",
     `customers:1: two columns are called "end"`,
   )
 }
 
-test "a column headed End Date is refused if none is headed end" with scenarios {
+test "a column headed End Date is refused if none is headed end" {
   expect_refusal(
     "name,start,weeks,access,End Date\nAsh,2027-01-04,1,any,2027-01-11\n",
     `customers:1: a column is called "End Date", but end dates need the heading "end"`,
   )
 }
 
-test "other headings about the end are ignored if there's an end column" with scenarios {
+test "other headings about the end are ignored if there's an end column" {
   customers = """
     name,start,weeks,access,end reason,end\u{a0}
     Ash,2027-01-04,1,any,moved house,2027-01-11
@@ -497,8 +486,7 @@ test "other headings about the end are ignored if there's an end column" with sc
   expect_calendar("--from 2027-01-18 --to 2027-01-18", customers, "", "Mon 2027-01-18\n  Birch")
 }
 
-test "a missing quote is reported on its own line, and not on the next with a quote"
-    with scenarios {
+test "a missing quote is reported on its own line, and not on the next with a quote" {
   customers = """
     name,start,weeks,access
     "Ash, 1 Elm Road,2027-01-04,1,any
@@ -508,35 +496,35 @@ test "a missing quote is reported on its own line, and not on the next with a qu
   expect_refusal(customers, "customers:2: a quote isn't closed")
 }
 
-test "a missing quote in the header is reported there" with scenarios {
+test "a missing quote in the header is reported there" {
   expect_refusal(
     "name,start,weeks,\"access\n\"Cedar, 3 Oak Road\",2027-01-04,1,any\n",
     "customers:1: a quote isn't closed",
   )
 }
 
-test "a missing quote is mentioned even if another quoted cell follows on its line" with scenarios {
+test "a missing quote is mentioned even if another quoted cell follows on its line" {
   expect_refusal(
     "name,start,weeks,access\n\"Ash, 1 Elm Road,2027-01-04,1,\"mon, tue\"\n",
     "customers:2: there's text after a cell's closing quote, or a quote isn't closed",
   )
 }
 
-test "a Turkish name can't be entered again in capitals" with scenarios {
+test "a Turkish name can't be entered again in capitals" {
   expect_refusal(
     "name,start,weeks,access\nMrs Yılmaz,2027-01-04,1,any\nMRS YILMAZ,2027-01-04,1,any\n",
     `customers:3: "MRS YILMAZ" is already on line 2`,
   )
 }
 
-test "a Turkish name in capitals can't be entered again in small letters" with scenarios {
+test "a Turkish name in capitals can't be entered again in small letters" {
   expect_refusal(
     "name,start,weeks,access\nİPEK,2027-01-04,1,any\nBirch,2027-01-04,1,any\nipek,2027-01-04,1,any\n",
     `customers:4: "ipek" is already on line 2`,
   )
 }
 
-test "other accents tell names apart, and names are printed as they were written" with scenarios {
+test "other accents tell names apart, and names are printed as they were written" {
   customers = """
     name,start,weeks,access,weekend,friend of
     Mrs Yılmaz,2027-01-04,1,any,no,
@@ -547,7 +535,7 @@ test "other accents tell names apart, and names are printed as they were written
   expect_calendar("--from 2027-01-04 --to 2027-01-04", customers, "", calendar)
 }
 
-test "printing again from the wet day shows a visit that the rain has cost" with scenarios {
+test "printing again from the wet day shows a visit that the rain has cost" {
   customers = "name,start,weeks,access\nAsh,2027-01-04,1,mon\n"
   rain = "2027-01-04\n"
   calendar = """
@@ -561,24 +549,20 @@ test "printing again from the wet day shows a visit that the rain has cost" with
 }
 
 // Runs the command on the world's files.
-fn run_on(world: World, first: Int, last: Int, limit: Limit?) -> CommandResult {
-  write_file("customers", world.customers_file())
-  write_file("rain", world.rain_file())
+fn run_in(world: World, first: Int, last: Int, limit: Limit?) -> CommandResult {
   period = "--from {model.date(first)} --to {model.date(last)}"
   option = if limit is some(minutes) { " --day-limit {minutes}" } else { "" }
-  run_command("customers rain {period} --work-days {world.working.text()}{option}")
+  options = "{period} --work-days {world.working.text()}{option}"
+  run_on(options, world.customers_file(), world.rain_file())
 }
 
-test "the whole output matches the model" (world: World, a: Offset, b: Offset, most: Limit)
-    with scenarios {
+test "the whole output matches the model" (world: World, a: Offset, b: Offset, most: Limit) {
   first = min(a, b)
   last = max(a, b)
-  with_tool(() => {
-    for limit in [none, some(most)] {
-      expect run_on(world, first, last, limit)
-        == CommandResult { stdout: world.calendar(first, last, limit) }
-    }
-  })
+  for limit in [none, some(most)] {
+    expect run_in(world, first, last, limit)
+      == CommandResult { stdout: world.calendar(first, last, limit) }
+  }
 }
 
 // Reads a printed calendar, and returns the name and the regular date of each visit that's on a
@@ -601,39 +585,36 @@ fn first_date(line: Str) -> time.Date? {
   line.words().filter_map(word => time.Date.parse(word.trim_suffix(":"))).first()
 }
 
-test "two calendars in a row both mention a visit, but only one settles it" with scenarios {
-  with_tool(() => {
-    write_file("customers", "name,start,weeks,access\nAnn,2027-01-08,1,any\nBo,2027-01-08,1,fri")
-    earlier = run_command(weekend).stdout
-    later = run_command("customers rain --from 2027-01-11 --to 2027-01-14").stdout
-    expect ["Ann", "Bo"].all(name => earlier.contains(name) and later.contains(name))
-    expect settled_visits(earlier) == ["Bo 2027-01-08"]
-    expect settled_visits(later) == ["Ann 2027-01-08"]
-  })
+test "two calendars in a row both mention a visit, but only one settles it" {
+  customers = "name,start,weeks,access\nAnn,2027-01-08,1,any\nBo,2027-01-08,1,fri"
+  rain = "2027-01-08\n"
+  earlier = run_on("--from 2027-01-08 --to 2027-01-10", customers, rain).stdout
+  later = run_on("--from 2027-01-11 --to 2027-01-14", customers, rain).stdout
+  expect ["Ann", "Bo"].all(name => earlier.contains(name) and later.contains(name))
+  expect settled_visits(earlier) == ["Bo 2027-01-08"]
+  expect settled_visits(later) == ["Ann 2027-01-08"]
 }
 
 test "two calendars in a row settle each regular visit exactly once" (
   world: World,
   edge: Offset,
   most: Limit,
-) with scenarios {
+) {
   limit = each(none, some(most))
   last = 16 * 7  // Everyone has had a whole cycle by then.
-  with_tool(() => {
-    settled = settled_visits(run_on(world, 0, edge, limit).stdout)
-      + settled_visits(run_on(world, edge + 1, last, limit).stdout)
-    expect settled.sorted() == settled_visits(run_on(world, 0, last, limit).stdout).sorted()
+  settled = settled_visits(run_in(world, 0, edge, limit).stdout)
+    + settled_visits(run_in(world, edge + 1, last, limit).stdout)
+  expect settled.sorted() == settled_visits(run_in(world, 0, last, limit).stdout).sorted()
 
-    distinct = Set.of(settled)
-    expect distinct.size == settled.size
-    for id, client in world.clients {
-      var due: Int = client.start
-      while due + 7 * client.weeks <= last and not client.has_left(due) {
-        expect distinct.has("C{id} {model.date(due)}")
-        due += 7 * client.weeks
-      }
+  distinct = Set.of(settled)
+  expect distinct.size == settled.size
+  for id, client in world.clients {
+    var due: Int = client.start
+    while due + 7 * client.weeks <= last and not client.has_left(due) {
+      expect distinct.has("C{id} {model.date(due)}")
+      due += 7 * client.weeks
     }
-  })
+  }
 }
 
 // Returns the lines that a calendar prints for each of its days.
@@ -652,33 +633,26 @@ test "with a limit, a day's round is the same in any period" (
   world: World,
   day: Offset,
   limit: Limit,
-) with scenarios {
-  with_tool(() => {
-    expect rounds_of(run_on(world, day, day, limit).stdout)
-      == [rounds_of(run_on(world, 0, 70, limit).stdout)[day]]
-  })
+) {
+  expect rounds_of(run_in(world, day, day, limit).stdout)
+    == [rounds_of(run_in(world, 0, 70, limit).stdout)[day]]
 }
 
-test "a wet date never changes an earlier day's round" (world: World, day: Offset, most: Limit)
-    with scenarios {
+test "a wet date never changes an earlier day's round" (world: World, day: Offset, most: Limit) {
   limit = each(none, some(most))
   var other = world
   other.is_wet[day] = not world.is_wet[day]
-  with_tool(() => {
-    expect rounds_of(run_on(other, 0, 70, limit).stdout)[..day]
-      == rounds_of(run_on(world, 0, 70, limit).stdout)[..day]
-  })
+  expect rounds_of(run_in(other, 0, 70, limit).stdout)[..day]
+    == rounds_of(run_in(world, 0, 70, limit).stdout)[..day]
 }
 
-test "nobody is on a round after their end date" (world: World, most: Limit) with scenarios {
+test "nobody is on a round after their end date" (world: World, most: Limit) {
   limit = each(none, some(most))
-  with_tool(() => {
-    for day, round in rounds_of(run_on(world, 0, 140, limit).stdout) {
-      for id, client in world.clients {
-        if round.any(line => line.words().first() == "C{id}") { expect not client.has_left(day) }
-      }
+  for day, round in rounds_of(run_in(world, 0, 140, limit).stdout) {
+    for id, client in world.clients {
+      if round.any(line => line.words().first() == "C{id}") { expect not client.has_left(day) }
     }
-  })
+  }
 }
 
 test "an end date never changes the round of that day or an earlier one" (
@@ -687,44 +661,40 @@ test "an end date never changes the round of that day or an earlier one" (
   position: u8,
   stays: Offset,
   most: Limit,
-) with scenarios {
+) {
   limit = each(none, some(most))
   at = Int(position) % (world.clients.size + 1)
   var staying = world, leaving = world
   staying.clients.insert(at, Client { ..client, stays: none })
   leaving.clients.insert(at, Client { ..client, stays })
   end = client.start + stays
-  with_tool(() => {
-    expect rounds_of(run_on(leaving, 0, end, limit).stdout)
-      == rounds_of(run_on(staying, 0, end, limit).stdout)
-  })
+  expect rounds_of(run_in(leaving, 0, end, limit).stdout)
+    == rounds_of(run_in(staying, 0, end, limit).stdout)
 }
 
 test "no moved visit overfills a day, and none waits through a day with room" (
   world: World,
   limit: Limit,
-) with scenarios {
-  with_tool(() => {
-    var is_waiting = world.clients.map(_ => false)
-    for day, round in rounds_of(run_on(world, 0, 70, limit).stdout) {
-      var total = 0
-      for id, client in world.clients {
-        if day >= client.start and (day - client.start) % (7 * client.weeks) == 0 {
-          is_waiting[id] = true
-        }
-
-        if round.any(line => line.words().first() == "C{id}") {
-          is_waiting[id] = false
-          total += client.minutes
-        }
+) {
+  var is_waiting = world.clients.map(_ => false)
+  for day, round in rounds_of(run_in(world, 0, 70, limit).stdout) {
+    var total = 0
+    for id, client in world.clients {
+      if day >= client.start and (day - client.start) % (7 * client.weeks) == 0 {
+        is_waiting[id] = true
       }
 
-      if round.any(line => line.contains("moved from")) { expect total <= limit }
-      for id, client in world.clients {
-        if is_waiting[id] and not client.has_left(day) and world.excuse(client, day) is none {
-          expect total + client.minutes > limit
-        }
+      if round.any(line => line.words().first() == "C{id}") {
+        is_waiting[id] = false
+        total += client.minutes
       }
     }
-  })
+
+    if round.any(line => line.contains("moved from")) { expect total <= limit }
+    for id, client in world.clients {
+      if is_waiting[id] and not client.has_left(day) and world.excuse(client, day) is none {
+        expect total + client.minutes > limit
+      }
+    }
+  }
 }
