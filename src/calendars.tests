@@ -4,7 +4,35 @@ import ./main { expect_calendar }
 
 with scenarios
 
-// Rain
+// Rain, days off and access
+
+test "a visit moves for any of the three, and its reason is the first that was in the way" {
+  customers = """
+    name,start,weeks,access
+    Ash,2027-01-04,1,Friday-SATURDAY
+    Birch,2027-01-05,1,sat-mon
+    Cafe,2027-01-05,2,"tue,thu"
+    """
+  rain = "2027-01-04\n2027-01-05\n"
+  calendar = """
+    Mon 2027-01-04: day off
+    Tue 2027-01-05: rained off
+    Wed 2027-01-06: no visits
+    Thu 2027-01-07
+      Cafe - moved from Tue 2027-01-05 (rain)
+    Fri 2027-01-08
+      Ash - moved from Mon 2027-01-04 (day off)
+    Sat 2027-01-09
+      Birch - moved from Tue 2027-01-05 (no access)
+    Sun 2027-01-10: day off
+    """
+  expect_calendar(
+    "--from 2027-01-04 --to 2027-01-10 --work-days tue-sat",
+    customers,
+    rain,
+    calendar,
+  )
+}
 
 test "printing again from the wet day shows a visit that the rain has cost" {
   customers = "name,start,weeks,access\nAsh,2027-01-04,1,mon\n"
@@ -298,4 +326,68 @@ test "a leaver found no room only if a day suited by their end date" {
     """
   rain = "2027-01-04"
   expect_calendar("--from 2027-01-05 --to 2027-01-06 --day-limit 60", customers, rain, calendar)
+}
+
+test "a leaver gets no priority for room" {
+  customers = """
+    name,start,weeks,access,minutes,end
+    Ash,2027-01-04,4,any,060,2027-01-05
+    Birch,2027-01-04,1,any,+60,
+    """
+  rain = "2027-01-04\n"
+  calendar = """
+    Mon 2027-01-04: rained off
+    Tue 2027-01-05: 60 of 60 minutes
+      Birch - moved from Mon 2027-01-04 (rain)
+    Wed 2027-01-06: no visits
+
+    Missed
+      Ash - due Mon 2027-01-04 (rain, then no room), no suitable day before Wed 2027-01-06
+    """
+  expect_calendar("--from 2027-01-04 --to 2027-01-06 --day-limit 60", customers, rain, calendar)
+}
+
+test "a leaver is listed after the days, unless they left before the period" {
+  customers = """
+    name,start,weeks,access,end
+    Ash,2027-01-04,1,mon,
+    Birch,2027-01-05,4,any,2027-01-05
+    Cafe,2027-01-04,4,any,2027-01-06
+    Dale,2027-01-04,1,any,2027-01-04
+    Elm,2027-01-05,1,thu,2027-01-06
+    """
+  rain = "2027-01-04\n2027-01-05\n"
+  calendar = """
+    Tue 2027-01-05: rained off
+
+    Moved past the end of this period
+      Cafe - moved from Mon 2027-01-04 (rain) to Wed 2027-01-06
+
+    Missed
+      Birch - due Tue 2027-01-05 (rain), no suitable day before Wed 2027-01-06
+      Elm - due Tue 2027-01-05 (no access), no suitable day before Thu 2027-01-07
+
+    Missed, and was due before this period
+      Ash - due Mon 2027-01-04 (rain), no suitable day before Mon 2027-01-11
+    """
+  expect_calendar("--from 2027-01-05 --to 2027-01-05", customers, rain, calendar)
+}
+
+test "an end date may be the last day of the year 9999" {
+  customers = """
+    name,start,weeks,access,end
+    Ash,9999-12-31,1,any,
+    Birch,9999-12-31,1,any,9999-12-31
+    """
+  rain = "9999-12-31\n"
+  calendar = """
+    Fri 9999-12-31: rained off
+
+    Moved past the end of this period
+      Ash - moved from Fri 9999-12-31 (rain) to Mon 10000-01-03
+
+    Missed
+      Birch - due Fri 9999-12-31 (rain), no suitable day before Sat 10000-01-01
+    """
+  expect_calendar("--from 9999-12-31 --to 9999-12-31", customers, rain, calendar)
 }

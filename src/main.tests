@@ -98,7 +98,24 @@ test "a reader that goes away ends the tool with 141" {
   })
 }
 
-// Files that are refused
+// The two files together
+
+test "a spreadsheet's customers and an untidy rain file are read" {
+  customers = "\u{feff}Phone,Access,Name,Weeks,Start,phone,End\r\n"
+    + "555, mon wed ,\"Mrs Okafor, 12 Elm Road\", 4 , 2026-12-07 ,556, \r\n"
+    + ",,,,,,\r\n\r\n"
+    + ",any, Library ,6,2026-11-24,,\r\n"
+  rain = "\u{feff}# A wet start\r\n2027-01-05  # hail\r\n\r\n"
+    + " 2027-01-04\r\n2027-01-05\r\n# 2027-01-06"
+  calendar = """
+    Mon 2027-01-04: rained off
+    Tue 2027-01-05: rained off
+    Wed 2027-01-06
+      Mrs Okafor, 12 Elm Road - moved from Mon 2027-01-04 (rain)
+      Library - moved from Tue 2027-01-05 (rain)
+    """
+  expect_calendar("--from 2027-01-04 --to 2027-01-06", customers, rain, calendar)
+}
 
 test "a bad file is named, and no calendar is printed" {
   with_files(ann, ann_rain, () => {
@@ -133,6 +150,39 @@ test "with a limit, everyone needs their minutes" {
     "name,start,weeks,access,Minutes\nAsh,2027-01-04,1,any,30\nBirch,2027-01-04,1,any,\n",
     `customers:3: expected a number of minutes from 1 to 1440, but found ""`,
     options: options,
+  )
+}
+
+test "a bad end date is reported before bad minutes, a repeated name or a bad rain file" {
+  customers = """
+    name,start,weeks,access,minutes,end
+    Ash,2027-01-04,1,any,30,
+    ASH,2027-01-04,1,any,0,2027-01-03
+    """
+  expect_refusal(
+    customers,
+    "customers:3: the end date is before the start",
+    rain: "soon\n",
+    options: "--from 2027-01-04 --to 2027-01-04 --day-limit 60",
+  )
+}
+
+test "a row with too many cells is reported before a later missing quote" {
+  customers = """
+    name,start,weeks,access
+    Ash,2027-01-04,1,any
+
+    Birch,2027-01-04,1,mon,thu
+    "Cedar,2027-01-04,1,any
+    """
+  expect_refusal(customers, "customers:4: a row has a different number of cells than the header")
+}
+
+test "the first bad line of the rain file is reported, without its comment" {
+  expect_refusal(
+    ann,
+    `rain:4: expected a date such as 2027-01-04, but found "2027-02-29"`,
+    rain: "# January\n2027-01-04\n\n2027-02-29  # sleet\nsoon\n",
   )
 }
 
