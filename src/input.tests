@@ -3,10 +3,15 @@ import ./model
 const header = "name,start,weeks,access\n"
 const several_lines = "a cell has a line break, or a quote isn't closed on this line"
 
+fn find_mistake(text: Str, needs_minutes: Bool = false) -> Mistake? {
+  _ = parse_customers(text, needs_minutes) catch e { return e }
+  none
+}
+
 // Returns the mistake in a file of customers, as "line: message".
 fn customer_mistake(text: Str, needs_minutes: Bool = false) -> Text {
-  _ = parse_customers(text, needs_minutes) catch e { return "{e.line}: {e.message}" }
-  "no mistake"
+  mistake = find_mistake(text, needs_minutes) else return "no mistake"
+  "{mistake.line}: {mistake.message}"
 }
 
 test "customers are read in the file's order" {
@@ -252,7 +257,7 @@ test "other headings are ignored if there's an end column, or none has end as a 
 
   other: List<Column> = [Column { heading, cell: "1970-01-03" }]
   expect parse_customers(file_of(other + leavers_columns), needs_minutes: true) == [leaver]
-  expect (line_of_mistake(file_of(other + anns_columns)) == 1) == model_mentions_end(heading)
+  expect (find_mistake(file_of(other + anns_columns))?.line == 1) == model_mentions_end(heading)
 }
 
 test "an end has to be a date" {
@@ -444,13 +449,13 @@ test "two stray quotes are refused, whatever is between them" {
     "Ann,2027-01-04,1,any,\"\nBo,2027-01-05,1,any,\",556",  // Ann has no cell for a phone.
     "Ann,2027-01-04,1,any,\",555\rBo,2027-01-05,1,any,\",556",
   )
-  expect line_of_mistake("name,start,weeks,access,pays,phone\n{rows}") == 2
+  expect find_mistake("name,start,weeks,access,pays,phone\n{rows}")?.line == 2
 }
 
 test "two stray quotes don't give one customer another's dates" {
-  expect line_of_mistake(
+  expect find_mistake(
     "name,town,start,weeks,access\nAnn,\",4/1/27,4,mon\nBo,\",2027-01-05,1,any"
-  ) == 2
+  )?.line == 2
 }
 
 test "an address or a note of several lines is refused, even in an ignored column" {
@@ -541,46 +546,36 @@ const sample = "name,start,weeks,access,phone\n"
   + "Flat 1a,2027-02-28,1,any,\n"
   + "Flat 1b,2026-12-31,12,\"Saturday-mon,thu\",556"
 
-test "a damaged customers' file gives all its customers, or is refused for a real mistake" {
-  expect model_customers(sample)?.size == 3
+// Damages a good file of this many customers in every way, and expects each copy to be read or
+// refused just as the model does.
+fn expect_damage_matches_model(good: Str, count: Int, needs_minutes: Bool = false) {
+  expect model_customers(good, needs_minutes)?.size == count
 
-  for text in damaged_copies(sample) {
-    found = some(parse_customers(text)) catch _ { none }
-    expect (text, found) == (text, model_customers(text))
-  }
-}
-
-test "a damaged file gives everyone's minutes, or is refused for a real mistake" {
-  timed = timed_header + "Ann,2027-01-04,4,mon,1440\r\n,,,,\nBo,2027-02-28,1,any,10"
-  expect model_customers(timed, needs_minutes: true)?.size == 2
-
-  needs_minutes = each(false, true)
-  for text in damaged_copies(timed) {
+  for text in damaged_copies(good) {
     found = some(parse_customers(text, needs_minutes)) catch _ { none }
     expect (text, found) == (text, model_customers(text, needs_minutes))
   }
 }
 
-test "a damaged file gives everyone's end date, or is refused for a real mistake" {
-  ending = ending_header + "Ann,2027-01-14,4,mon,2027-01-19\r\n,,,,\nBo,2027-02-28,1,any,"
-  expect model_customers(ending)?.size == 2
-
-  for text in damaged_copies(ending) {
-    found = some(parse_customers(text)) catch _ { none }
-    expect (text, found) == (text, model_customers(text))
-  }
+test "a damaged customers' file gives all its customers, or is refused for a real mistake" {
+  expect_damage_matches_model(sample, count: 3)
 }
 
-fn line_of_mistake(text: Str) -> Int? {
-  _ = parse_customers(text) catch e { return e.line }
-  none
+test "a damaged file gives everyone's minutes, or is refused for a real mistake" {
+  timed = timed_header + "Ann,2027-01-04,4,mon,1440\r\n,,,,\nBo,2027-02-28,1,any,10"
+  expect_damage_matches_model(timed, count: 2, needs_minutes: each(false, true))
+}
+
+test "a damaged file gives everyone's end date, or is refused for a real mistake" {
+  ending = ending_header + "Ann,2027-01-14,4,mon,2027-01-19\r\n,,,,\nBo,2027-02-28,1,any,"
+  expect_damage_matches_model(ending, count: 2)
 }
 
 test "blank lines above a customers' file move any mistake down with it" {
   // An empty file has no line for its mistake to be on.
   for text in damaged_copies(sample).filter(each => each != "") {
-    expect (text, line_of_mistake("\n\r\n{text}"))
-      == (text, line_of_mistake(text).map(line => line + 2))
+    expect (text, find_mistake("\n\r\n{text}")?.line)
+      == (text, find_mistake(text).map(mistake => mistake.line + 2))
   }
 }
 
@@ -599,7 +594,7 @@ fn first_bad_line(text: Str) -> Int? {
 
 test "a damaged customers' file is refused at its first bad line" {
   for text in damaged_copies(sample).filter(each => each != "") {
-    expect (text, line_of_mistake(text)) == (text, first_bad_line(text))
+    expect (text, find_mistake(text)?.line) == (text, first_bad_line(text))
   }
 }
 
@@ -640,7 +635,7 @@ test "the first bad line is reported, and an open quote is called one, whatever 
   }
 
   bad_line = first_bad_line(text)
-  expect (text, line_of_mistake(text)) == (text, bad_line)
+  expect (text, find_mistake(text)?.line) == (text, bad_line)
   expect (text, customer_mistake(text).contains("a quote isn't closed"))
     == (text, bad_line is some(line) and open_lines.has(line))
 }
