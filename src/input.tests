@@ -1,8 +1,9 @@
 import ./input_model {
   damaged_copies, first_bad_line, is_line_break, model_customers, model_heading, model_mentions_end,
-  model_rain, unseen_chars,
+  unseen_chars,
 }
 import ./model
+import ./rain_file
 
 const header = "name,start,weeks,access\n"
 const several_lines = "a cell has a line break, or a quote isn't closed on this line"
@@ -309,41 +310,15 @@ test "a damaged file is read or refused, and never causes a panic" (position: u8
   _ = customer_mistake(bytes.utf8_lossy())
 }
 
-test "rain dates may be unsorted, repeated and commented" {
-  expect parse_rain("").is_empty()
-  expect parse_rain("\u{feff}1970-01-09\r\n\n# A wet week\r 1970-01-02 # hail\n1970-01-09")
-    == Set.of([1, 8])
-}
-
-test "a line break that was pasted from a word processor ends a comment" {
-  expect parse_rain("# A wet week\u{2028}1970-01-02") == Set.of([1])
-}
-
 test "every line break, and no other whitespace, ends a line in both files" {
   for code in 0..=0x10_ffff {
     char = Char.of(u32(code)) else continue
     if not char.is_space() { continue }
 
-    rain = parse_rain("1970-01-01 # hail{char}1970-01-02")
+    rain = rain_file.parse_rain("1970-01-01 # hail{char}1970-01-02")
     mistake = customer_mistake("name,start,weeks,access,note\nAnn,2027-01-04,1,any,\"a{char}b\"")
     expected = if is_line_break(char) { (2, "2: {several_lines}") } else { (1, "no mistake") }
     expect (code, (rain.size, mistake)) == (code, expected)
-  }
-}
-
-test "a bad rain date is refused, with its line" {
-  date = each("2027-13-01", "4/1/2027", "2027-01-04 2027-01-05")
-  expect parse_rain("2027-01-04\r\n\r\n{date}\r\n") fails Mistake { line: 3, .. }
-}
-
-test "a damaged rain file gives all its dates, or is refused at its first bad line" {
-  for text in damaged_copies("2027-01-04\r\n# Wet\r2027-02-28 # hail\n\n 2026-12-31\n2027-01-04") {
-    expected = model_rain(text) catch mistake {
-      expect parse_rain(text) fails Mistake { line, .. } and line == mistake.line
-      continue
-    }
-
-    expect parse_rain(text) == expected
   }
 }
 

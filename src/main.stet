@@ -7,6 +7,7 @@ import ./days
 import ./input
 import ./report
 import ./schedule { Diary, Minutes, Period }
+import ./rain_file
 
 // Prints each day's round of visits, with those that were rained off moved to a later day.
 // When a customer leaves, keep their row, and put the last day you can call in a column named end.
@@ -45,7 +46,7 @@ fn run(options: Options) {
     (any input.parse_customers(_, needs_minutes) returned parsed {
       identical(parsed, customers) and needs_minutes == (options.day_limit is not none)
     })
-      and (any input.parse_rain(_) returned parsed { identical(parsed, diary.rain) })
+      and (any rain_file.parse_rain(_) returned parsed { identical(parsed, diary.rain) })
       and days.parse_weekdays(options.work_days) == diary.working
       and diary.limit == options.day_limit
       and period.first == options.first.day_number()
@@ -64,7 +65,7 @@ fn run(options: Options) {
 
   has_limit = options.day_limit is not none
   customers = read_input(options.customers, text => input.parse_customers(text, has_limit))
-  rain = read_input(options.rain, input.parse_rain)
+  rain = read_input(options.rain, rain_file.parse_rain)
   working = days.parse_weekdays(options.work_days) else panic("WorkDays can always be parsed")
   diary = Diary { working, rain, limit: options.day_limit }
   period = Period { first: options.first.day_number(), last: options.last.day_number() }

@@ -2,6 +2,7 @@ import system { FakeStdout }
 import time
 import ./input
 import ./schedule { Minutes }
+import ./rain_file
 
 with Stdout, Console = FakeStdout.new()
 
@@ -14,7 +15,7 @@ fn calendar(rows: Str, rain: [Str], first: Str, last: Str, limit: Minutes? = non
   header = if limit is none { "name,start,weeks,access" } else { "name,start,weeks,access,minutes" }
   customers = input.parse_customers("{header}\n{rows}", needs_minutes: limit is not none)
   working = days.parse_weekdays("mon-fri") else panic("those are weekdays")
-  diary = Diary { working, rain: input.parse_rain(rain.join("\n")), limit }
+  diary = Diary { working, rain: rain_file.parse_rain(rain.join("\n")), limit }
   print_calendar(customers, diary, Period { first: day(first), last: day(last) })
   Stdout.out.utf8_lossy().strip_suffix("\n") else panic("the last line has no ending")
 }
