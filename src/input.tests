@@ -5,7 +5,7 @@ import ./input_model {
 import ./model
 import ./rain_file
 
-const header = "name,start,weeks,access\n"
+pub const header = "name,start,weeks,access\n"
 const several_lines = "a cell has a line break, or a quote isn't closed on this line"
 
 fn find_mistake(text: Str, needs_minutes: Bool = false) -> Mistake? {
@@ -14,7 +14,7 @@ fn find_mistake(text: Str, needs_minutes: Bool = false) -> Mistake? {
 }
 
 // Returns the mistake in a file of customers, as "line: message".
-fn customer_mistake(text: Str, needs_minutes: Bool = false) -> Text {
+pub fn customer_mistake(text: Str, needs_minutes: Bool = false) -> Text {
   mistake = find_mistake(text, needs_minutes) else return "no mistake"
   "{mistake.line}: {mistake.message}"
 }
@@ -238,69 +238,6 @@ test "an end has to be a date" {
 test "a customer who has left is checked as any other" {
   expect customer_mistake(ending_header + "Ann,2007-01-04,0,any,2007-02-01")
     == `2: expected a number of weeks from 1 to 521775, but found "0"`
-}
-
-test "a customer who is entered twice is refused" {
-  expect customer_mistake(
-    header + "Zoë,2027-01-04,1,any\nBo,2027-01-04,1,any\n ZOË ,2027-01-05,2,tue"
-  ) == `4: "ZOË" is already on line 2`
-}
-
-// Whether a file with these two names is refused for the repeat. It mustn't have another mistake.
-fn is_repeat(one: Str, other: Str) -> Bool {
-  mistake = customer_mistake("{header}{one},2027-01-04,1,any\n{other},2027-01-04,1,any")
-  expect mistake == "no mistake" or mistake == "3: \"{other}\" is already on line 2"
-  mistake != "no mistake"
-}
-
-test "every letter is the same as its capital and its small form, with or without an accent" {
-  for code in 0..=0x10_ffff {
-    char = Char.of(u32(code)) else continue
-    letter = "{char}"
-    if unicode.upper(letter) == letter and unicode.lower(letter) == letter { continue }
-
-    for accent in ["", "\u{301}", "\u{307}", "\u{323}\u{307}"] {
-      // Unicode moves a Greek iota subscript after any accent before it makes a capital of it.
-      name = letter + accent
-      ordered = if unicode.nfd(name).contains("\u{345}") { unicode.nfd(name) } else { name }
-      for other in [unicode.upper(ordered), unicode.lower(ordered)] {
-        expect (name, other, is_repeat(name, other)) == (name, other, true)
-      }
-    }
-  }
-}
-
-// Letters, and accents that go above or below the one before.
-const name_parts = "iIıİíịįzßﬁ\u{307}\u{301}\u{323}\u{328}".char_list()
-
-test "a name is the same in capitals, with any kind of i, and however it's typed" (
-  parts: List<u8>,
-) {
-  var name = "K"
-  for part in parts { name.push_char(name_parts[Int(part) % name_parts.size]) }
-
-  apart = unicode.nfd(name)
-  spellings = [
-    unicode.upper(name),
-    unicode.upper(apart.replace("i", "İ")),
-    unicode.lower(name),
-    unicode.nfc(name),
-    apart.replace("i", "ı"),
-    apart.replace("I", "ı"),
-    name.replace("İ", "i"),
-  ]
-  for other in spellings {
-    expect (name, other, is_repeat(name, other)) == (name, other, true)
-  }
-}
-
-test "any accent but the dot of an i tells names apart" {
-  names = "Kir Kír Kìr Kîr Kïr Kịr Kįr Kí\u{307}r Kiṙ Kiir Kr Kzr Kżr Kẓr Kẓ\u{307}r Kjr Kj\u{307}r"
-  for one in names.words() {
-    for other in names.words() {
-      expect (one, other, is_repeat(one, unicode.upper(other))) == (one, other, one == other)
-    }
-  }
 }
 
 test "a damaged file is read or refused, and never causes a panic" (position: u8, byte: u8?) {

@@ -207,13 +207,6 @@ test "two columns of end dates are refused" {
   )
 }
 
-test "a leaver's name can't be used again" {
-  expect_refusal(
-    "name,start,weeks,access,end\nAsh,2025-01-06,1,any,2025-06-30\nAsh,2027-01-04,1,any,\n",
-    `customers:3: "Ash" is already on line 2`,
-  )
-}
-
 test "an end date is read with an unseen character beside its heading" {
   unseen = each("\u{a0}", "\u{3000}", "\u{200b}")
   heading = each("end{unseen}", "{unseen}end")
@@ -285,29 +278,4 @@ test "a missing quote is mentioned even if another quoted cell follows on its li
     "name,start,weeks,access\n\"Ash, 1 Elm Road,2027-01-04,1,\"mon, tue\"\n",
     "customers:2: there's text after a cell's closing quote, or a quote isn't closed",
   )
-}
-
-test "a Turkish name can't be entered again in capitals" {
-  expect_refusal(
-    "name,start,weeks,access\nMrs Yılmaz,2027-01-04,1,any\nMRS YILMAZ,2027-01-04,1,any\n",
-    `customers:3: "MRS YILMAZ" is already on line 2`,
-  )
-}
-
-test "a Turkish name in capitals can't be entered again in small letters" {
-  expect_refusal(
-    "name,start,weeks,access\nİPEK,2027-01-04,1,any\nBirch,2027-01-04,1,any\nipek,2027-01-04,1,any\n",
-    `customers:4: "ipek" is already on line 2`,
-  )
-}
-
-test "other accents tell names apart, and names are printed as they were written" {
-  customers = """
-    name,start,weeks,access,weekend,friend of
-    Mrs Yılmaz,2027-01-04,1,any,no,
-    René,2027-01-04,1,any,,Rene
-    Rene,2027-01-04,1,any,yes,
-    """
-  calendar = "Mon 2027-01-04\n  Mrs Yılmaz\n  René\n  Rene"
-  expect_calendar("--from 2027-01-04 --to 2027-01-04", customers, "", calendar)
 }
