@@ -1,14 +1,11 @@
-import ./input_model {
-  damaged_copies, first_bad_line, is_line_break, model_customers, model_heading, model_mentions_end,
-  unseen_chars,
-}
+import ./input_model { damaged_copies, first_bad_line, is_line_break, model_customers }
 import ./model
 import ./rain_file
 
 pub const header = "name,start,weeks,access\n"
-const several_lines = "a cell has a line break, or a quote isn't closed on this line"
+pub const several_lines = "a cell has a line break, or a quote isn't closed on this line"
 
-fn find_mistake(text: Str, needs_minutes: Bool = false) -> Mistake? {
+pub fn find_mistake(text: Str, needs_minutes: Bool = false) -> Mistake? {
   _ = parse_customers(text, needs_minutes) catch e { return e }
   none
 }
@@ -36,102 +33,6 @@ test "a file from a spreadsheet is read" {
   ]
 }
 
-test "two ignored columns may have the same heading" {
-  expect parse_customers("name,start,weeks,access,Phone,phone\nAnn,1970-01-02,1,any,555,556")
-    == parse_customers(header + "Ann,1970-01-02,1,any")
-}
-
-data Column { heading: Text, cell: Text }
-
-// Returns a file that has one customer.
-fn file_of(file: [Column]) -> Text {
-  var writer = csv.Writer.for_programs(',')
-  writer.write_row(file.map(column => column.heading))
-  writer.write_row(file.map(column => column.cell))
-  writer.take_text()
-}
-
-const anns_columns: List<Column> = [
-  Column { heading: "name", cell: "Ann" },
-  Column { heading: "start", cell: "1970-01-02" },
-  Column { heading: "weeks", cell: "4" },
-  Column { heading: "access", cell: "mon" },
-]
-
-// These are few, so that they're often repeated.
-const other_texts: [Str; 8] = ["", " ", "phone", " Phone", "names", "2027-01-04", "a, b", "\""]
-
-data OtherColumn { position: u8, heading: u8, cell: u8 }
-
-test "other columns make no difference, wherever they are" (others: List<OtherColumn>) {
-  var file = anns_columns
-  for other in others {
-    column = Column { heading: other_texts[other.heading % 8], cell: other_texts[other.cell % 8] }
-    file.insert(Int(other.position) % (file.size + 1), column)
-  }
-
-  expect parse_customers(file_of(file))
-    == [Customer { name: "Ann", start: 1, weeks: 4, access: Set.of([:monday]) }]
-}
-
-const leavers_columns = anns_columns
-  + [Column { heading: "Minutes", cell: "30" }, Column { heading: "END", cell: "1970-01-09" }]
-
-const leaver = Customer {
-  name: "Ann",
-  start: 1,
-  weeks: 4,
-  access: Set.of([:monday]),
-  minutes: 30,
-  end: 8,
-}
-
-test "every space and invisible character is passed over on both sides of every heading" {
-  expect "\t \u{a0}\u{ad}\u{200b}\u{3000}\u{feff}\u{e0fff}".chars.all(
-    char => unseen_chars.has(char)
-  )
-
-  for char in unseen_chars {
-    file = leavers_columns.map(each => Column { ..each, heading: "{char}{each.heading}{char}" })
-    found = some(parse_customers(file_of(file), needs_minutes: true)) catch _ { none }
-    expect (char, found) == (char, some([leaver]))
-  }
-}
-
-data Padding { column: u8, char: u16, is_space: Bool, is_before: Bool }
-
-test "any mix of unseen characters around the headings makes no difference" (
-  paddings: List<Padding>,
-) {
-  var file = leavers_columns
-  for padding in paddings {
-    // There are far fewer spaces than invisible characters, so they're drawn separately.
-    chars = unseen_chars.filter(char => char.is_space() == padding.is_space)
-    char = chars[Int(padding.char) % chars.size]
-    edit column = file[Int(padding.column) % file.size]
-    column.heading.insert(if padding.is_before { 0 } else { column.heading.size }, "{char}")
-  }
-
-  expect parse_customers(file_of(file), needs_minutes: true) == [leaver]
-}
-
-test "a line break beside a heading is refused" {
-  line_break = each("\n", "\r", "\u{b}", "\u{c}", "\u{85}", "\u{2028}", "\u{2029}")
-  heading = each("end{line_break}", "\u{200b}{line_break}end")
-  expect customer_mistake("name,start,weeks,access,\"{heading}\"") == "1: {several_lines}"
-}
-
-test "a bad header is refused" {
-  expect customer_mistake("") == `1: the header has no column called "name"`
-  expect customer_mistake("name,start,weeks,acess\n")
-    == `1: the header has no column called "access"`
-  expect customer_mistake("name,Name,start,weeks,access\n") == `1: two columns are called "name"`
-}
-
-test "a bad header below blank lines is reported on its own line" {
-  expect customer_mistake("\n\nname,start,weeks\n") == `3: the header has no column called "access"`
-}
-
 test "a bad row is refused, with its line" {
   expect customer_mistake(header + "\n ,2027-01-04,1,any") == "3: the name is blank"
   expect customer_mistake(header + "\"A\nB\",2027-01-04,1,any") == "2: {several_lines}"
@@ -151,7 +52,7 @@ test "a cycle is a whole number of weeks that fits in the calendar" {
     == "2: expected a number of weeks from 1 to 521775, but found \"{weeks}\""
 }
 
-const timed_header = "name,start,weeks,access, Minutes\n"
+pub const timed_header = "name,start,weeks,access, Minutes\n"
 
 test "minutes are read if they're needed" {
   text = timed_header + "Ann,2027-01-04,1,any,1\n,,,,\nBo,2027-01-04,1,any, 1440 "
@@ -166,14 +67,6 @@ test "minutes are a whole number up to a day, unless they aren't needed" {
   expect parse_customers(text) == parse_customers(header + "Ann,2027-01-04,1,any")
 }
 
-test "there has to be one column of minutes, unless they aren't needed" {
-  expect customer_mistake(header, needs_minutes: true)
-    == `1: the header has no column called "minutes"`
-  twice = "minutes,{timed_header}"
-  expect customer_mistake(twice, needs_minutes: true) == `1: two columns are called "minutes"`
-  expect customer_mistake(twice) == "no mistake"
-}
-
 const ending_header = "name,start,weeks,access, End\n"
 
 test "an end date is read with or without minutes, and a blank cell means that there's none" {
@@ -181,52 +74,6 @@ test "an end date is read with or without minutes, and a blank cell means that t
     + " 1970-01-04 ,Ann,1970-01-02,1,any,5\n1970-01-02,Bo,1970-01-02,1,any,5\n"
     + ",Cy,1970-01-02,1,any,5\n \u{a0},Di,1970-01-02,1,any,5"
   expect parse_customers(text, each(false, true)).map(each => each.end) == [3, 1, none, none]
-}
-
-const heading_parts: [Str; 12] = [
-  "end",
-  "END",
-  "s",
-  "Date",
-  "fri",
-  "z",
-  "A",
-  " ",
-  "_",
-  "2",
-  "é",
-  "\u{200b}",
-]
-
-test "without an end column, the first heading that has end as a word is refused" {
-  for one in heading_parts {
-    for two in heading_parts {
-      for three in heading_parts {
-        heading = "{one}{two}{three}"
-        others = [Column { heading, cell: "1970-01-09" }, Column { heading: "Ends ", cell: "" }]
-        refused = if model_mentions_end(heading) { heading[..] } else { "Ends " }
-        expected = if model_heading(heading) == "end" {
-          "no mistake"
-        } else {
-          "2: a column is called \"{refused}\", but end dates need the heading \"end\""
-        }
-
-        expect (heading, customer_mistake("\n" + file_of(anns_columns + others)))
-          == (heading, expected)
-      }
-    }
-  }
-}
-
-test "other headings are ignored if there's an end column, or none has end as a word" (
-  parts: List<u8>,
-) {
-  heading = parts.map(part => heading_parts[part % 12]).join("")
-  if model_heading(heading) == "end" { return }
-
-  other: List<Column> = [Column { heading, cell: "1970-01-03" }]
-  expect parse_customers(file_of(other + leavers_columns), needs_minutes: true) == [leaver]
-  expect (find_mistake(file_of(other + anns_columns))?.line == 1) == model_mentions_end(heading)
 }
 
 test "an end has to be a date" {

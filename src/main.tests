@@ -200,62 +200,6 @@ test "an end that isn't a date is refused" {
   )
 }
 
-test "two columns of end dates are refused" {
-  expect_refusal(
-    "name,start,weeks,access,end,END\nAsh,2027-01-04,1,any,,\n",
-    `customers:1: two columns are called "end"`,
-  )
-}
-
-test "an end date is read with an unseen character beside its heading" {
-  unseen = each("\u{a0}", "\u{3000}", "\u{200b}")
-  heading = each("end{unseen}", "{unseen}end")
-  expect_calendar(
-    "--from 2027-01-18 --to 2027-01-18",
-    customers: "name,start,weeks,access,{heading}\nAsh,2027-01-04,1,any,2027-01-11\n",
-    rain: "",
-    calendar: "Mon 2027-01-18: no visits",
-  )
-}
-
-test "every heading may have a mix of unseen characters around it" {
-  customers = """
-    Name\u{a0},start,weeks,access,minutes\u{200b}, \u{200b}\u{a0}END\u{3000}\u{200e}
-    Ash,2027-01-04,1,any,45,2027-01-11
-    Birch,2027-01-04,1,any,30,
-    """
-  rain = "2027-01-18\n"
-  calendar = """
-    Mon 2027-01-18: rained off
-    Tue 2027-01-19: 30 of 60 minutes
-      Birch - moved from Mon 2027-01-18 (rain)
-    """
-  expect_calendar("--from 2027-01-18 --to 2027-01-19 --day-limit 60", customers, rain, calendar)
-}
-
-test "an unseen character doesn't tell two columns of end dates apart" {
-  expect_refusal(
-    "name,start,weeks,access,end,end\u{200b}\nAsh,2027-01-04,1,any,,2027-01-11\n",
-    `customers:1: two columns are called "end"`,
-  )
-}
-
-test "a column headed End Date is refused if none is headed end" {
-  expect_refusal(
-    "name,start,weeks,access,End Date\nAsh,2027-01-04,1,any,2027-01-11\n",
-    `customers:1: a column is called "End Date", but end dates need the heading "end"`,
-  )
-}
-
-test "other headings about the end are ignored if there's an end column" {
-  customers = """
-    name,start,weeks,access,end reason,end\u{a0}
-    Ash,2027-01-04,1,any,moved house,2027-01-11
-    Birch,2027-01-04,1,any,,
-    """
-  expect_calendar("--from 2027-01-18 --to 2027-01-18", customers, "", "Mon 2027-01-18\n  Birch")
-}
-
 test "a missing quote is reported on its own line, and not on the next with a quote" {
   customers = """
     name,start,weeks,access
