@@ -1,6 +1,6 @@
 import csv
 import server/scenarios
-import ./input {
+import ./customer_file {
   customer_mistake, find_mistake, header, parse_customers, several_lines, timed_header,
 }
 import ./input_model { model_heading, model_mentions_end, unseen_chars }

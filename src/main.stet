@@ -3,6 +3,7 @@ import cli
 import io
 import system
 import time
+import ./customer_file
 import ./days
 import ./input
 import ./report
@@ -43,7 +44,7 @@ fn read_input<T: Owned>(file: cli.File, parse: fn(Str) -> T fails input.Mistake)
 fn run(options: Options) {
   // The calendar is for just what was read and asked for, so a file's mistake can't be passed over.
   claim before report.print_calendar(customers, diary, period) {
-    (any input.parse_customers(_, needs_minutes) returned parsed {
+    (any customer_file.parse_customers(_, needs_minutes) returned parsed {
       identical(parsed, customers) and needs_minutes == (options.day_limit is not none)
     })
       and (any rain_file.parse_rain(_) returned parsed { identical(parsed, diary.rain) })
@@ -64,7 +65,7 @@ fn run(options: Options) {
   claim if fails :bad_input(_) { io.printed() == "" }
 
   has_limit = options.day_limit is not none
-  customers = read_input(options.customers, text => input.parse_customers(text, has_limit))
+  customers = read_input(options.customers, text => customer_file.parse_customers(text, has_limit))
   rain = read_input(options.rain, rain_file.parse_rain)
   working = days.parse_weekdays(options.work_days) else panic("WorkDays can always be parsed")
   diary = Diary { working, rain, limit: options.day_limit }

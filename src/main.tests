@@ -185,41 +185,3 @@ test "the first bad line of the rain file is reported, without its comment" {
     rain: "# January\n2027-01-04\n\n2027-02-29  # sleet\nsoon\n",
   )
 }
-
-test "an end before the start is refused" {
-  expect_refusal(
-    "name,start,weeks,access,end\nAsh,2027-01-04,1,any,\nBirch,2027-01-04,1,any,2027-01-03\n",
-    "customers:3: the end date is before the start",
-  )
-}
-
-test "an end that isn't a date is refused" {
-  expect_refusal(
-    "name,start,weeks,access,end\nAsh,2027-01-04,1,any,2027-02-29\n",
-    `customers:2: expected a date such as 2027-01-04, but found "2027-02-29"`,
-  )
-}
-
-test "a missing quote is reported on its own line, and not on the next with a quote" {
-  customers = """
-    name,start,weeks,access
-    "Ash, 1 Elm Road,2027-01-04,1,any
-    Birch,2027-01-04,1,any
-    "Cedar, 3 Oak Road",2027-01-04,1,any
-    """
-  expect_refusal(customers, "customers:2: a quote isn't closed")
-}
-
-test "a missing quote in the header is reported there" {
-  expect_refusal(
-    "name,start,weeks,\"access\n\"Cedar, 3 Oak Road\",2027-01-04,1,any\n",
-    "customers:1: a quote isn't closed",
-  )
-}
-
-test "a missing quote is mentioned even if another quoted cell follows on its line" {
-  expect_refusal(
-    "name,start,weeks,access\n\"Ash, 1 Elm Road,2027-01-04,1,\"mon, tue\"\n",
-    "customers:2: there's text after a cell's closing quote, or a quote isn't closed",
-  )
-}

@@ -1,5 +1,5 @@
 import server/scenarios
-import ./input { customer_mistake, header }
+import ./customer_file { customer_mistake, header }
 import ./main { expect_calendar, expect_refusal }
 
 // Whether a file with these two names is refused for the repeat. It mustn't have another mistake.

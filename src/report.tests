@@ -1,6 +1,6 @@
 import system { FakeStdout }
 import time
-import ./input
+import ./customer_file
 import ./schedule { Minutes }
 import ./rain_file
 
@@ -13,7 +13,7 @@ fn day(date: Str) -> time.DayNumber {
 // Returns the calendar of a cleaner who works from Monday to Friday.
 fn calendar(rows: Str, rain: [Str], first: Str, last: Str, limit: Minutes? = none) -> Text {
   header = if limit is none { "name,start,weeks,access" } else { "name,start,weeks,access,minutes" }
-  customers = input.parse_customers("{header}\n{rows}", needs_minutes: limit is not none)
+  customers = customer_file.parse_customers("{header}\n{rows}", needs_minutes: limit is not none)
   working = days.parse_weekdays("mon-fri") else panic("those are weekdays")
   diary = Diary { working, rain: rain_file.parse_rain(rain.join("\n")), limit }
   print_calendar(customers, diary, Period { first: day(first), last: day(last) })
