@@ -3,7 +3,7 @@ import csv
 import printf
 import time { DayNumber }
 import unicode
-import ./days
+import ./days { Weekdays }
 import ./headings { Columns, find_columns }
 import ./input { Mistake, line_breaks, parse_date, spells_day, unexpected }
 import ./names { name_key }
@@ -153,43 +153,63 @@ fn parse_customer(row: [Text], columns: Columns, line: Int) -> Customer {
 
   claim if succeeds {
     match columns.minutes {
-      some(at) => result.minutes is some(minutes) and unicode.trim(row[at]).to_int() == minutes
+      some(column) =>
+        result.minutes is some(minutes) and unicode.trim(row[column]).to_int() == minutes
       none => result.minutes is none
     }
   }
 
   claim if succeeds {
     match result.end {
-      some(end) =>
-        result.start <= end and columns.end is some(at) and spells_day(unicode.trim(row[at]), end)
-      none => if columns.end is some(at) { unicode.trim(row[at]) == "" }
+      some(end) => result.start <= end
+        and columns.end is some(column)
+        and spells_day(unicode.trim(row[column]), end)
+      none => if columns.end is some(column) { unicode.trim(row[column]) == "" }
     }
   }
 
   claim if succeeds { is_one_line(result.name) }
 
-  name = unicode.trim(row[columns.name])
-  if name.is_empty() { fail Mistake { line, message: "the name is blank" } }
-  if printf.replace_control_chars(name) != name {
-    fail Mistake { line, message: "the name has a tab or another control character" }
+  // If a row has several mistakes, this order decides which one is reported.
+  name = parse_name(cell(row, columns.name), line)
+  start = parse_date(cell(row, columns.start), line)
+  weeks = parse_weeks(cell(row, columns.weeks), line)
+  access = parse_access(cell(row, columns.access), line)
+  end = match columns.end {
+    some(column) => parse_end(cell(row, column), start, line)
+    none => none
   }
 
-  start = parse_date(unicode.trim(row[columns.start]), line)
-  weeks_text = unicode.trim(row[columns.weeks])
-  weeks = parse_weeks(weeks_text)
-    else fail unexpected(weeks_text, "a number of weeks from 1 to {schedule.max_weeks}", line)
-  access_text = unicode.trim(row[columns.access])
-  access = days.parse_weekdays(access_text)
-    else fail unexpected(access_text, "access days such as \"mon-wed fri\" or \"any\"", line)
-  end = if columns.end is some(at) { parse_end(unicode.trim(row[at]), start, line) } else { none }
-  at = columns.minutes else return Customer { name, start, weeks, access, end }
+  minutes = match columns.minutes {
+    some(column) => parse_minutes(cell(row, column), line)
+    none => none
+  }
 
-  minutes_text = unicode.trim(row[at])
-  minutes = parse_minutes(minutes_text)
-    else fail unexpected(minutes_text, "a number of minutes from 1 to {schedule.max_minutes}", line)
   Customer { name, start, weeks, access, minutes, end }
 }
 
+fn cell(row: [Text], column: Size) -> Str { unicode.trim(row[column]) }
+
+fn parse_name(text: Str, line: Int) -> Str {
+  if text.is_empty() { fail Mistake { line, message: "the name is blank" } }
+  if printf.replace_control_chars(text) != text {
+    fail Mistake { line, message: "the name has a tab or another control character" }
+  }
+
+  text
+}
+
+fn parse_weeks(text: Str, line: Int) -> Weeks {
+  if text.to_int() is some(number) and Weeks.of(number) is some(weeks) { return weeks }
+  fail unexpected(text, "a number of weeks from 1 to {schedule.max_weeks}", line)
+}
+
+fn parse_access(text: Str, line: Int) -> Weekdays {
+  days.parse_weekdays(text)
+    else fail unexpected(text, "access days such as \"mon-wed fri\" or \"any\"", line)
+}
+
+// Returns none for a blank cell, which means that the customer is staying.
 fn parse_end(text: Str, start: DayNumber, line: Int) -> DayNumber? {
   if text.is_empty() { return none }
 
@@ -201,9 +221,10 @@ fn parse_end(text: Str, start: DayNumber, line: Int) -> DayNumber? {
   end
 }
 
-fn parse_weeks(text: Str) -> Weeks? { Weeks.of(try text.to_int()) }
-
-fn parse_minutes(text: Str) -> Minutes? { Minutes.of(try text.to_int()) }
+fn parse_minutes(text: Str, line: Int) -> Minutes {
+  if text.to_int() is some(number) and Minutes.of(number) is some(minutes) { return minutes }
+  fail unexpected(text, "a number of minutes from 1 to {schedule.max_minutes}", line)
+}
 
 // The terms below are README.md's formats, for the claims to use.
 
