@@ -6,7 +6,7 @@ import ./csv_rows { Rows, all_rows, are_single_lines, filled_rows, rows_below_he
 import ./days { Weekdays }
 import ./headings { Columns, find_columns }
 import ./input { Mistake, parse_date, spells_day, unexpected }
-import ./names { name_key }
+import ./names { Roster, have_distinct_names }
 import ./schedule { Customer, Minutes, Weeks }
 
 // Reads CSV with a header row. Other columns, such as a phone number, are ignored, and so is
@@ -35,32 +35,18 @@ pub fn parse_customers(text: Str, needs_minutes: Bool = false) -> List<Customer>
   var rows = Rows(text)
   columns = find_columns(rows.cells(), needs_minutes, rows.line())
 
-  var customers = List<Customer>(), lines_by_name = Map<Text, Int>()
+  var roster = Roster()
   while rows.next() {
-    invariant customers.size + filled_rows(rows.unread()) == filled_rows(rows_below_header(text))
+    invariant roster.customers.size + filled_rows(rows.unread())
+      == filled_rows(rows_below_header(text))
     invariant if are_single_lines(rows.unread()) { are_single_lines(all_rows(text)) }
-    invariant is_as_parsed(customers)
-    invariant every each in customers { is_one_line(each.name) }
-    invariant every each in customers {
-      name_key(each.name) returns _ and lines_by_name.has(name_key(each.name))
-    }
+    invariant is_as_parsed(roster.customers)
+    invariant every customer in roster.customers { is_one_line(customer.name) }
 
-    // A repeated name would have had a key that was already in lines_by_name.
-    invariant have_distinct_names(customers)
-
-    // A row that was entered twice would put each of its visits on the round twice.
-    customer = parse_customer(rows.cells(), columns, rows.line())
-    key = name_key(customer.name)
-    if lines_by_name.get(key) is some(earlier) {
-      message = "\"{customer.name}\" is already on line {earlier}"
-      fail Mistake { line: rows.line(), message }
-    }
-
-    lines_by_name[key] = rows.line()
-    customers.push(customer)
+    roster.add(parse_customer(rows.cells(), columns, rows.line()), rows.line())
   }
 
-  customers
+  roster.into_list()
 }
 
 fn parse_customer(row: [Text], columns: Columns, line: Int) -> Customer {
@@ -147,19 +133,14 @@ fn parse_minutes(text: Str, line: Int) -> Minutes {
   fail unexpected(text, "a number of minutes from 1 to {schedule.max_minutes}", line)
 }
 
-// The terms below are README.md's formats, for the claims to use.
+// The terms below are for the claims to use.
 
 spec fn is_as_parsed(customers: [Customer]) -> Bool {
-  customers.size == parse_customer.calls.size
-    and every at in 0..customers.size { parse_customer.calls[at].result == customers[at] }
+  customers.size == parse_customer.calls.size and every position in 0..customers.size {
+    parse_customer.calls[position].result == customers[position]
+  }
 }
 
 spec fn is_one_line(name: [u8]) -> Bool {
   name.size > 0 and every byte in name { byte >= ' ' }
-}
-
-spec fn have_distinct_names(customers: [Customer]) -> Bool {
-  every i in 0..customers.size {
-    every j in 0..i { customers[i].name != customers[j].name }
-  }
 }
