@@ -1,9 +1,9 @@
-// The rules for when a visit takes place.
+// Works out when each visit takes place.
 import time { DayNumber }
 import ./backlog { Moves, can_go, minutes_of }
 import ./days { Day, Weekdays, weekday_of }
 
-part schedule_proofs
+part schedule_rules, schedule_proofs
 
 // The longest cycle is as long as the calendar, which runs from the year 0 to 9999.
 pub const max_weeks = 521_775
@@ -183,178 +183,4 @@ pub fn plan(customers: [Customer], diary: Diary, period: Period) -> List<Visit> 
   }
 
   visits
-}
-
-// Without a limit, each visit is simply on the earliest day that suits.
-pub proof fn only_a_limit_delays_a_visit(customers: [Customer], diary: Diary, period: Period) {
-  require diary.limit is none
-  claim every visit in plan(customers, diary, period) {
-    is_first_suitable(customers[visit.customer], diary, visit.due, visit.day)
-  }
-
-  // Saying this first keeps the proof quick.
-  prove every position in 0..customers.size {
-    every day: Day {
-      can_go(customers, diary, position, day) == suits(customers[position], diary, day)
-    }
-  }
-}
-
-// The cleaner is never sent out in the rain, on a day off, or to a locked gate.
-pub proof fn no_trip_is_wasted(customers: [Customer], diary: Diary, period: Period) {
-  claim every visit in plan(customers, diary, period) {
-    if visit.day is some(day) {
-      not diary.rain.has(day)
-        and diary.working.has(weekday_of(day))
-        and customers[visit.customer].access.has(weekday_of(day))
-    }
-  }
-}
-
-// After a customer's end date, no visit to them falls due or is made, and no calendar names them.
-pub proof fn leavers_are_left_alone(customers: [Customer], diary: Diary, period: Period) {
-  claim if plan(customers, diary, period) returns visits {
-    every visit in visits {
-      if customers[visit.customer].end is some(end) {
-        visit.due <= end and (visit.day else end) <= end and period.first <= end
-      }
-    }
-  }
-}
-
-// Nobody's windows are cleaned twice on one day.
-pub proof fn nobody_is_visited_twice_in_a_day(customers: [Customer], diary: Diary, period: Period) {
-  spec visits = plan(customers, diary, period)
-  claim every i in 0..visits.size {
-    every j in 0..i {
-      if visits[i].customer == visits[j].customer and visits[i].day is not none {
-        visits[i].day != visits[j].day
-      }
-    }
-  }
-}
-
-// A customer who expects a visit on a regular date that suits gets it, whatever the weather did on
-// other days.
-pub proof fn rain_never_shifts_a_cycle(
-  customers: [Customer],
-  diary: Diary,
-  period: Period,
-  position: Size,
-  day: DayNumber,
-) {
-  require position < customers.size, period.first <= day <= period.last
-  require is_regular(customers[position], day), suits(customers[position], diary, day)
-  claim if plan(customers, diary, period) returns visits {
-    any visit in visits { visit.customer == position and visit.day == day }
-  }
-
-  prove can_go(customers, diary, position, day)
-}
-
-// A visit that one calendar puts on a day is on that day in every calendar that covers it.
-pub proof fn calendars_agree(customers: [Customer], diary: Diary, one: Period, other: Period) {
-  claim if plan(customers, diary, one) returns visits
-      and plan(customers, diary, other) returns others {
-    every visit in visits {
-      if visit.day is some(day) and other.first <= day <= other.last { others.has(visit) }
-    }
-  }
-
-  if plan(customers, diary, one) returns visits and plan(customers, diary, other) returns others {
-    prove every visit in visits {
-      if visit.day is some(day) and other.first <= day <= other.last { others.has(visit) }
-    } by {
-      spec customer = customers[visit.customer]
-      prove is_regular(customer, visit.due)  // A plan only has visits that are owed.
-
-      // So the other plan has this visit too, and there's only one right day for it.
-      prove is_owed(customers, diary, visit.customer, visit.due, other)
-    }
-  }
-}
-
-// The terms below are SPEC.md's rules, for the claims to use.
-
-// The customer has no end date, or the day isn't after it.
-pub spec fn is_on_the_books(customer: Customer, day: Int) -> Bool {
-  match customer.end {
-    some(end) => day <= end
-    none => true
-  }
-}
-
-// The day is dry, is a working day and allows access to the property, which none does after the
-// customer's end date.
-pub spec fn suits(customer: Customer, diary: Diary, day: Day) -> Bool {
-  not diary.rain.has(day)
-    and diary.working.has(weekday_of(day))
-    and customer.access.has(weekday_of(day))
-    and is_on_the_books(customer, day)
-}
-
-// A visit is on the earliest day that can take it, from its regular date up to but not including
-// the next one. It's missed only if there's no such day. Without a limit, any day that suits can.
-pub spec fn is_right_day(
-  customers: [Customer],
-  diary: Diary,
-  position: Size,
-  due: Day,
-  chosen: Day?,
-) -> Bool {
-  customer = customers.get(position) else return false
-  next_due = due + 7 * customer.weeks
-  match chosen {
-    some(day) => due <= day < next_due
-      and can_go(customers, diary, position, day)
-      and every earlier in due..day { not can_go(customers, diary, position, earlier) }
-    none => every day: Day {
-      if due <= day < next_due { not can_go(customers, diary, position, day) }
-    }
-  }
-}
-
-// This is the earliest day of the cycle that suits, or none if there's no such day.
-pub spec fn is_first_suitable(customer: Customer, diary: Diary, due: Day, chosen: Day?) -> Bool {
-  next_due = due + 7 * customer.weeks
-  match chosen {
-    some(day) => due <= day < next_due
-      and suits(customer, diary, day)
-      and every earlier in due..day { not suits(customer, diary, earlier) }
-    none => every day in due..next_due { not suits(customer, diary, day) }
-  }
-}
-
-// Regular dates come from the start and the cycle alone, so rain can't shift them. They run on
-// past an end date, though no visit falls due on those.
-pub spec fn is_regular(customer: Customer, day: Int) -> Bool {
-  day >= customer.start and (day - customer.start) % (7 * customer.weeks) == 0
-}
-
-// A visit is owed from its regular date until it's made, the next one falls due or the end date has
-// passed. This says that it's owed on some day of the period.
-pub spec fn is_owed(
-  customers: [Customer],
-  diary: Diary,
-  position: Size,
-  due: Day,
-  period: Period,
-) -> Bool {
-  customer = customers.get(position) else return false
-  is_regular(customer, due)
-    and is_on_the_books(customer, max(due, period.first))
-    and due <= period.last
-    and period.first < due + 7 * customer.weeks
-    and every day in due..period.first { not can_go(customers, diary, position, day) }
-}
-
-// Visits are in the order of the customers' file, and one customer's are by regular date.
-pub spec fn is_in_order(visits: [Visit]) -> Bool {
-  every i in 0..visits.size {
-    every j in 0..i { comes_before(visits[j], visits[i]) }
-  }
-}
-
-pub spec fn comes_before(one: Visit, other: Visit) -> Bool {
-  one.customer < other.customer or (one.customer == other.customer and one.due < other.due)
 }

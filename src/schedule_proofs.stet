@@ -1,63 +1,91 @@
-// What the cleaner can rely on when visits compete for room.
+// What the cleaner can rely on in a plan, beyond the claims on `plan` itself.
 part of schedule
 
-// No moved visit is on a day that's over the limit.
-pub proof fn no_move_overfills_a_day(
-  customers: [Customer],
-  diary: Diary,
-  period: Period,
-  limit: Minutes,
-  day: Day,
-) {
-  require diary.limit == limit, period.first <= day <= period.last
-  claim if plan(customers, diary, period) returns visits {
-    every visit in visits {
-      if visit.day == day and day != visit.due { minutes_on(day, visits, customers) <= limit }
-    }
+// Without a limit, each visit is simply on the earliest day that suits.
+pub proof fn only_a_limit_delays_a_visit(customers: [Customer], diary: Diary, period: Period) {
+  require diary.limit is none
+  claim every visit in plan(customers, diary, period) {
+    is_first_suitable(customers[visit.customer], diary, visit.due, visit.day)
   }
 
-  if plan(customers, diary, period) returns visits {
-    prove every visit in visits {
-      if visit.day == day and day != visit.due { minutes_on(day, visits, customers) <= limit }
-    } by {
-      prove is_owed(customers, diary, visit.customer, visit.due, period)
-      round_adds_up(visits, customers, diary, period, day, customers.size)
-      backlog.moves_fit(customers, diary, visit.customer, day, limit)
+  // Saying this first keeps the proof quick.
+  prove every position in 0..customers.size {
+    every day: Day {
+      can_go(customers, diary, position, day) == suits(customers[position], diary, day)
     }
   }
 }
 
-// No visit waits through a day that suits it and ends with room for it.
-pub proof fn no_room_is_wasted(
-  customers: [Customer],
-  diary: Diary,
-  period: Period,
-  limit: Minutes,
-  day: Day,
-) {
-  require diary.limit == limit, period.first <= day <= period.last
+// The cleaner is never sent out in the rain, on a day off, or to a locked gate.
+pub proof fn no_trip_is_wasted(customers: [Customer], diary: Diary, period: Period) {
+  claim every visit in plan(customers, diary, period) {
+    if visit.day is some(day) {
+      not diary.rain.has(day)
+        and diary.working.has(weekday_of(day))
+        and customers[visit.customer].access.has(weekday_of(day))
+    }
+  }
+}
+
+// After a customer's end date, no visit to them falls due or is made, and no calendar names them.
+pub proof fn leavers_are_left_alone(customers: [Customer], diary: Diary, period: Period) {
   claim if plan(customers, diary, period) returns visits {
     every visit in visits {
-      if waits_through(day, visit, customers[visit.customer])
-          and suits(customers[visit.customer], diary, day) {
-        minutes_on(day, visits, customers) + minutes_of(customers[visit.customer]) > limit
+      if customers[visit.customer].end is some(end) {
+        visit.due <= end and (visit.day else end) <= end and period.first <= end
       }
     }
   }
+}
 
-  if plan(customers, diary, period) returns visits {
-    round_adds_up(visits, customers, diary, period, day, customers.size)
-    prove every visit in visits {
-      if waits_through(day, visit, customers[visit.customer])
-          and suits(customers[visit.customer], diary, day) {
-        minutes_on(day, visits, customers) + minutes_of(customers[visit.customer]) > limit
+// Nobody's windows are cleaned twice on one day.
+pub proof fn nobody_is_visited_twice_in_a_day(customers: [Customer], diary: Diary, period: Period) {
+  spec visits = plan(customers, diary, period)
+  claim every i in 0..visits.size {
+    every j in 0..i {
+      if visits[i].customer == visits[j].customer and visits[i].day is not none {
+        visits[i].day != visits[j].day
       }
-    } by {
-      // It didn't fit at its turn.
-      prove not can_go(customers, diary, visit.customer, day)
+    }
+  }
+}
 
-      // The day has only filled up since.
-      backlog.days_only_fill(customers, diary, visit.customer, day, customers.size)
+// A customer who expects a visit on a regular date that suits gets it, whatever the weather did on
+// other days.
+pub proof fn rain_never_shifts_a_cycle(
+  customers: [Customer],
+  diary: Diary,
+  period: Period,
+  position: Size,
+  day: DayNumber,
+) {
+  require position < customers.size, period.first <= day <= period.last
+  require is_regular(customers[position], day), suits(customers[position], diary, day)
+  claim if plan(customers, diary, period) returns visits {
+    any visit in visits { visit.customer == position and visit.day == day }
+  }
+
+  prove can_go(customers, diary, position, day)
+}
+
+// A visit that one calendar puts on a day is on that day in every calendar that covers it.
+pub proof fn calendars_agree(customers: [Customer], diary: Diary, one: Period, other: Period) {
+  claim if plan(customers, diary, one) returns visits
+      and plan(customers, diary, other) returns others {
+    every visit in visits {
+      if visit.day is some(day) and other.first <= day <= other.last { others.has(visit) }
+    }
+  }
+
+  if plan(customers, diary, one) returns visits and plan(customers, diary, other) returns others {
+    prove every visit in visits {
+      if visit.day is some(day) and other.first <= day <= other.last { others.has(visit) }
+    } by {
+      spec customer = customers[visit.customer]
+      prove is_regular(customer, visit.due)  // A plan only has visits that are owed.
+
+      // So the other plan has this visit too, and there's only one right day for it.
+      prove is_owed(customers, diary, visit.customer, visit.due, other)
     }
   }
 }
@@ -148,6 +176,69 @@ pub proof fn leaving_never_changes_the_past(
   }
 }
 
+// No moved visit is on a day that's over the limit.
+pub proof fn no_move_overfills_a_day(
+  customers: [Customer],
+  diary: Diary,
+  period: Period,
+  limit: Minutes,
+  day: Day,
+) {
+  require diary.limit == limit, period.first <= day <= period.last
+  claim if plan(customers, diary, period) returns visits {
+    every visit in visits {
+      if visit.day == day and day != visit.due { minutes_on(day, visits, customers) <= limit }
+    }
+  }
+
+  if plan(customers, diary, period) returns visits {
+    prove every visit in visits {
+      if visit.day == day and day != visit.due { minutes_on(day, visits, customers) <= limit }
+    } by {
+      prove is_owed(customers, diary, visit.customer, visit.due, period)
+      round_adds_up(visits, customers, diary, period, day, customers.size)
+      backlog.moves_fit(customers, diary, visit.customer, day, limit)
+    }
+  }
+}
+
+// No visit waits through a day that suits it and ends with room for it.
+pub proof fn no_room_is_wasted(
+  customers: [Customer],
+  diary: Diary,
+  period: Period,
+  limit: Minutes,
+  day: Day,
+) {
+  require diary.limit == limit, period.first <= day <= period.last
+  claim if plan(customers, diary, period) returns visits {
+    every visit in visits {
+      if waits_through(day, visit, customers[visit.customer])
+          and suits(customers[visit.customer], diary, day) {
+        minutes_on(day, visits, customers) + minutes_of(customers[visit.customer]) > limit
+      }
+    }
+  }
+
+  if plan(customers, diary, period) returns visits {
+    round_adds_up(visits, customers, diary, period, day, customers.size)
+    prove every visit in visits {
+      if waits_through(day, visit, customers[visit.customer])
+          and suits(customers[visit.customer], diary, day) {
+        minutes_on(day, visits, customers) + minutes_of(customers[visit.customer]) > limit
+      }
+    } by {
+      // It didn't fit at its turn.
+      prove not can_go(customers, diary, visit.customer, day)
+
+      // The day has only filled up since.
+      backlog.days_only_fill(customers, diary, visit.customer, day, customers.size)
+    }
+  }
+}
+
+// The rest are steps in the last two proofs above.
+
 // The plan has a customer on a day's round once if the rules do, and otherwise not at all.
 proof fn round_has_the_visited(
   visits: [Visit],
@@ -223,20 +314,4 @@ spec fn is_plan(visits: [Visit], customers: [Customer], diary: Diary, period: Pe
           == if is_owed(customers, diary, position, due, period) { 1 } else { 0 }
       }
     }
-}
-
-// The total of the day's round.
-pub spec fn minutes_on(day: Day, visits: [Visit], customers: [Customer]) -> Int {
-  visits.sum(visit => {
-    if visit.day == day and customers.get(visit.customer) is some(customer) {
-      minutes_of(customer)
-    } else {
-      0
-    }
-  })
-}
-
-// The visit is due by this day, and is still owed when the day ends.
-spec fn waits_through(day: Day, visit: Visit, customer: Customer) -> Bool {
-  visit.due <= day < (visit.day else (visit.due + 7 * customer.weeks))
 }
