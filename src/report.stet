@@ -70,6 +70,7 @@ fn found_no_room(visit: Visit, customer: Customer, diary: Diary) -> Bool {
 }
 
 fn visit_text(visit: Visit, customer: Customer, diary: Diary, period: Period) -> Text {
+  proved require schedule.is_on_the_books(customer, visit.due)
   claim result == customer.name.bytes + note_on(visit, customer, diary, period)
 
   if visit.day == visit.due { return customer.name }
@@ -101,6 +102,7 @@ fn group_into_sections(visits: [Visit], period: Period) -> Map<Section, List<Vis
 }
 
 fn print_visits(visits: [Visit], customers: [Customer], diary: Diary, period: Period) {
+  proved require every visit in visits { is_due_in_time(visit, customers) }
   claim io.printed() == visit_lines(visits, customers, diary, period)
 
   for visit in visits {
@@ -115,6 +117,9 @@ pub fn print_calendar(customers: [Customer], diary: Diary, period: Period) {
   claim io.printed() == calendar.text()
 
   sections = group_into_sections(schedule.plan(customers, diary, period), period)
+
+  // Saying this first keeps the proof quick.
+  prove every visit in planned { is_due_in_time(visit, customers) }
 
   for day in period.first..period.last + 1 {
     invariant io.printed() == calendar.rounds_before(day)

@@ -106,10 +106,12 @@ spec fn was_turned_away(visit: Visit, customer: Customer, diary: Diary) -> Bool 
   }
 }
 
+// The visit doesn't fall due after its customer's end date, so `reason_on` needs no case for that.
+spec fn is_due_in_time(visit: Visit, customers: [Customer]) -> Bool {
+  customers.get(visit.customer) is some(customer) and schedule.is_on_the_books(customer, visit.due)
+}
+
 spec fn reason_on(day: Day, customer: Customer, diary: Diary) -> [u8] {
   if not diary.working.has(weekday_of(day)) { return "day off" }
-
-  // A plan has none of these.
-  if not schedule.is_on_the_books(customer, day) { return "no access" }
   if customer.access.has(weekday_of(day)) { "rain" } else { "no access" }
 }

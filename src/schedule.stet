@@ -29,7 +29,7 @@ pub data Customer {
 // The weekdays that the cleaner works, the dates that were lost to rain, and any limit on a day.
 pub data Diary { working: Weekdays, rain: Set<Int>, limit: Minutes? = none }
 
-// Why a customer can't be visited on some day.
+// Why a customer who hasn't left can't be visited on some day.
 pub type Obstacle = day_off | no_access | rain
 
 // The days that a calendar covers, including both ends.
@@ -42,7 +42,8 @@ pub data Visit { customer: Size, due: Day, day: Day? }
 // Returns the regular date that follows the one on `due`, or would but for an end date.
 pub fn Customer.next_due(self, due: Day) -> Day { due + 7 * @weeks }
 
-// Returns the first day that's too late for the visit whose regular date is `due`.
+// Returns the first day that's too late for the visit whose regular date is `due`. That's the next
+// regular date, or the day after the end date if that's sooner.
 pub fn Customer.cutoff(self, due: Day) -> Day {
   end = @end else return @next_due(due)
   min(@next_due(due), end + 1)
@@ -60,18 +61,20 @@ pub fn Customer.visit_minutes(self) -> Minutes {
   @minutes else panic("with a day limit, every customer's minutes are read")
 }
 
-// Rain comes last, since it isn't to blame if the visit couldn't have been made anyway.
+// Rain comes last, since it isn't to blame if the visit couldn't have been made anyway. An end date
+// isn't an obstacle, since no visit falls due after it, and a search for a day stops at the cutoff.
 pub fn obstacle(customer: Customer, diary: Diary, day: Day) -> Obstacle? {
+  proved require is_on_the_books(customer, day)
   claim (result is none) == suits(customer, diary, day)
 
   weekday = weekday_of(day)
   if not diary.working.has(weekday) { return :day_off }
-  if not customer.access.has(weekday) or customer.has_left_by(day) { return :no_access }
+  if not customer.access.has(weekday) { return :no_access }
   if diary.rain.has(day) { return :rain }
   none
 }
 
-// Returns the first day that suits the visit whose regular date is `due`, before the next is due.
+// Returns the first day that suits the visit whose regular date is `due`, before its cutoff.
 pub fn first_suitable_day(customer: Customer, diary: Diary, due: Day) -> Day? {
   claim is_first_suitable(customer, diary, due, result)
 
@@ -85,6 +88,7 @@ pub fn first_suitable_day(customer: Customer, diary: Diary, due: Day) -> Day? {
 // Returns the day of the visit whose regular date is `due`, or none if it's missed.
 fn visit_day(customers: [Customer], position: Size, diary: Diary, moves: Moves, due: Day) -> Day? {
   proved require position < customers.size and is_regular(customers[position], due)
+  proved require is_on_the_books(customers[position], due)
   proved require diary.limit is none
     or suits(customers[position], diary, due)
     or is_right_day(customers, diary, position, due, moves.get((position, due)))
