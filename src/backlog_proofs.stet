@@ -117,7 +117,7 @@ spec fn are_recorded(
 }
 
 spec fn are_moves_before(
-  end: Day,
+  bound: Day,
   moves: Moves,
   customers: [Customer],
   diary: Diary,
@@ -126,14 +126,14 @@ spec fn are_moves_before(
   every at in 0..customers.size {
     every due: Day {
       if needs_a_move(customers[at], diary, due, period) {
-        is_move_before(end, moves.get((at, due)), customers, diary, at, due)
+        is_move_before(bound, moves.get((at, due)), customers, diary, at, due)
       }
     }
   }
 }
 
 spec fn is_move_before(
-  end: Day,
+  bound: Day,
   move: Day?,
   customers: [Customer],
   diary: Diary,
@@ -142,8 +142,8 @@ spec fn is_move_before(
 ) -> Bool {
   customer = customers.get(at) else return false
   match move {
-    some(day) => day < end and is_right_day(customers, diary, at, due, day)
-    none => every day in due..min(end, due + 7 * customer.weeks) {
+    some(day) => day < bound and is_right_day(customers, diary, at, due, day)
+    none => every day in due..min(bound, due + 7 * customer.weeks) {
       not can_go(customers, diary, at, day)
     }
   }

@@ -107,10 +107,10 @@ pub spec fn day_minutes(customers: [Customer], diary: Diary, day: Day, count: In
     + if is_visited(customers, diary, at, day) { minutes_of(customers[at]) } else { 0 }
 }
 
-// The two diaries differ in nothing but the rain from `end` on.
-pub spec fn agree_before(end: Day, one: Diary, other: Diary) -> Bool {
+// The two diaries differ in nothing but the rain from `changed` on.
+pub spec fn agree_before(changed: Day, one: Diary, other: Diary) -> Bool {
   one.working == other.working and one.limit == other.limit and every day: Day {
-    if day < end { one.rain.has(day) == other.rain.has(day) }
+    if day < changed { one.rain.has(day) == other.rain.has(day) }
   }
 }
 

@@ -59,7 +59,7 @@ test "the working days are Monday to Friday unless others are given" {
 table BadCommand | arguments: Str                                     | complaint: Str {
   backwards      | "customers rain --from 2027-01-08 --to 2027-01-07" | "--to is before --from"
   no_such_date   | "customers rain --from 2027-02-30 --to 2027-03-07" | "--from"
-  no_end         | "customers rain --from 2027-01-08"                 | "--to"
+  no_last_day    | "customers rain --from 2027-01-08"                 | "--to"
   no_rain_file   | "customers --from 2027-01-08 --to 2027-01-08"      | "RAIN"
   bad_weekday    | "customers rain --from 2027-01-08 --to 2027-01-08 --work-days x" | "mon-wed,fri"
 }

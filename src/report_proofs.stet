@@ -155,17 +155,17 @@ proof fn notices_add_up(planned: [Visit], period: Period, position: Size, due: D
     })
 }
 
-proof fn rounds_add_up(planned: [Visit], period: Period, position: Size, due: Day, end: Day) {
-  require end <= period.last + 1
-  decreases end - period.first
-  claim times_on_rounds(planned, period, position, due, end) == planned.count(visit => {
+proof fn rounds_add_up(planned: [Visit], period: Period, position: Size, due: Day, bound: Day) {
+  require bound <= period.last + 1
+  decreases bound - period.first
+  claim times_on_rounds(planned, period, position, due, bound) == planned.count(visit => {
     visit.customer == position
       and visit.due == due
       and visit.day is some(day)
-      and period.first <= day < end
+      and period.first <= day < bound
   })
 
-  if end > period.first { rounds_add_up(planned, period, position, due, end - 1) }
+  if bound > period.first { rounds_add_up(planned, period, position, due, bound - 1) }
 }
 
 // The terms below count the lines for one visit: the one that's due on `due`, to the customer at
@@ -182,20 +182,20 @@ spec fn times_settled(planned: [Visit], period: Period, position: Size, due: Day
     + times_under(:notice(:missed), planned, period, position, due)
 }
 
-// This covers the days of the period before `end`.
+// This covers the days of the period before `bound`.
 spec fn times_on_rounds(
   planned: [Visit],
   period: Period,
   position: Size,
   due: Day,
-  end: Day,
+  bound: Day,
 ) -> Int {
-  decreases end - period.first
+  decreases bound - period.first
 
-  if end <= period.first { return 0 }
+  if bound <= period.first { return 0 }
 
-  times_on_rounds(planned, period, position, due, end - 1)
-    + times_under(:round(end - 1), planned, period, position, due)
+  times_on_rounds(planned, period, position, due, bound - 1)
+    + times_under(:round(bound - 1), planned, period, position, due)
 }
 
 spec fn times_under(

@@ -27,13 +27,13 @@ pub spec fn Calendar.text(self) -> [u8] {
   @rounds_before(@period.last + 1) + Notice.all.flat_map(notice => @notice_text(notice))
 }
 
-// Each day of the period before `end` has its heading, and then its round.
-spec fn Calendar.rounds_before(self, end: Day) -> [u8] {
-  decreases end - @period.first
+// Each day of the period before `bound` has its heading, and then its round.
+spec fn Calendar.rounds_before(self, bound: Day) -> [u8] {
+  decreases bound - @period.first
 
-  if end <= @period.first { return [] }
+  if bound <= @period.first { return [] }
 
-  day = end - 1
+  day = bound - 1
   round = listed(@planned, :round(day), @period)
   heading = if round.size > 0 {
     round_line(day, round, @customers, @diary)
