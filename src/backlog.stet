@@ -112,13 +112,14 @@ fn take_what_fits(
   claim queue == (old queue).filter(visit => not is_visited(customers, diary, visit.customer, day))
 
   var taken = List<Waiting>(), left = List<Waiting>(), used = 0
-  for at, visit in queue {
-    invariant taken == queue[..at].filter(each => is_visited(customers, diary, each.customer, day))
+  for place, visit in queue {
+    invariant taken
+      == queue[..place].filter(each => is_visited(customers, diary, each.customer, day))
     invariant left
-      == queue[..at].filter(each => not is_visited(customers, diary, each.customer, day))
-    invariant used == moved_minutes(queue[..at], customers, diary, day)
+      == queue[..place].filter(each => not is_visited(customers, diary, each.customer, day))
+    invariant used == moved_minutes(queue[..place], customers, diary, day)
 
-    proof visited_if_it_fits(queue, at, customers, diary, day)
+    proof visited_if_it_fits(queue, place, customers, diary, day)
     if used + visit.minutes <= room
         and schedule.obstacle(customers[visit.customer], diary, day) is none {
       taken.push(visit)
@@ -150,10 +151,10 @@ pub spec fn are_right_moves(
   diary: Diary,
   period: Period,
 ) -> Bool {
-  every at in 0..customers.size {
+  every position in 0..customers.size {
     every due: Day {
-      if needs_a_move(customers[at], diary, due, period) {
-        is_right_day(customers, diary, at, due, moves.get((at, due)))
+      if needs_a_move(customers[position], diary, due, period) {
+        is_right_day(customers, diary, position, due, moves.get((position, due)))
       }
     }
   }

@@ -1,4 +1,5 @@
-// Why the queue in find_moves follows the rules in backlog_rules.stet.
+// Why the queue in find_moves follows the rules in backlog_rules.stet. A customer has a `position`
+// in the file, and a visit has a `place` in the queue. A `rival` is another customer's position.
 part of backlog
 
 // The queue holds the movable visits that are still waiting as the day begins, once each. Those
@@ -13,9 +14,9 @@ spec fn is_queue(
   (every visit in queue {
     describes(visit, customers, day) and is_queued(customers, diary, visit.customer, day, joined)
   })
-    and (every at in 0..customers.size {
-      if is_queued(customers, diary, at, day, joined) {
-        any visit in queue { visit.customer == at }
+    and (every position in 0..customers.size {
+      if is_queued(customers, diary, position, day, joined) {
+        any visit in queue { visit.customer == position }
       }
     })
     and every i in 0..queue.size {
@@ -31,12 +32,18 @@ spec fn describes(visit: Waiting, customers: [Customer], day: Day) -> Bool {
     and visit.minutes == minutes_of(customer)
 }
 
-spec fn is_queued(customers: [Customer], diary: Diary, at: Size, day: Day, joined: Int) -> Bool {
-  customer = customers.get(at) else return false
+spec fn is_queued(
+  customers: [Customer],
+  diary: Diary,
+  position: Size,
+  day: Day,
+  joined: Int,
+) -> Bool {
+  customer = customers.get(position) else return false
   if day < customer.start or not is_movable(customer, diary) { return false }
   if not is_on_the_books(customer, day) { return false }
-  if is_regular(customer, day) { return at < joined and not suits(customer, diary, day) }
-  every earlier in last_due(customer, day)..day { not can_go(customers, diary, at, earlier) }
+  if is_regular(customer, day) { return position < joined and not suits(customer, diary, day) }
+  every earlier in last_due(customer, day)..day { not can_go(customers, diary, position, earlier) }
 }
 
 spec fn is_movable(customer: Customer, diary: Diary) -> Bool {
@@ -53,8 +60,8 @@ spec fn is_in_turn(queue: [Waiting]) -> Bool {
 
 // The minutes of the visits that stay on this regular date, for the first `count` customers.
 spec fn regular_minutes(customers: [Customer], diary: Diary, day: Day, count: Int) -> Int {
-  range_list(0, count).sum(at => {
-    if customers.get(at) is some(customer)
+  range_list(0, count).sum(position => {
+    if customers.get(position) is some(customer)
         and is_regular(customer, day)
         and suits(customer, diary, day) {
       minutes_of(customer)
@@ -74,19 +81,20 @@ spec fn moved_minutes(tried: [Waiting], customers: [Customer], diary: Diary, day
 
 // The minutes that are on the day once these visits have been tried, added up by customer.
 spec fn minutes_after(tried: [Waiting], customers: [Customer], diary: Diary, day: Day) -> Int {
-  range_list(0, customers.size).sum(at => share_after(tried, customers, diary, at, day))
+  range_list(0, customers.size).sum(position => share_after(tried, customers, diary, position, day))
 }
 
 spec fn share_after(
   tried: [Waiting],
   customers: [Customer],
   diary: Diary,
-  at: Int,
+  position: Int,
   day: Day,
 ) -> Int {
-  if is_visited(customers, diary, at, day)
-      and (is_regular(customers[at], day) or any visit in tried { visit.customer == at }) {
-    minutes_of(customers[at])
+  if is_visited(customers, diary, position, day)
+      and (is_regular(customers[position], day)
+        or any visit in tried { visit.customer == position }) {
+    minutes_of(customers[position])
   } else {
     0
   }
@@ -99,18 +107,18 @@ spec fn are_recorded(
   period: Period,
   day: Day,
 ) -> Bool {
-  every at: Size {
+  every position: Size {
     every due: Day {
-      after.get((at, due))
+      after.get((position, due))
         == if any visit in taken {
-          visit.customer == at
+          visit.customer == position
             and visit.due == due
             and period.first < visit.next_due
             and due <= period.last
         } {
           some(day)
         } else {
-          before.get((at, due))
+          before.get((position, due))
         }
     }
   }
@@ -123,10 +131,10 @@ spec fn are_moves_before(
   diary: Diary,
   period: Period,
 ) -> Bool {
-  every at in 0..customers.size {
+  every position in 0..customers.size {
     every due: Day {
-      if needs_a_move(customers[at], diary, due, period) {
-        is_move_before(bound, moves.get((at, due)), customers, diary, at, due)
+      if needs_a_move(customers[position], diary, due, period) {
+        is_move_before(bound, moves.get((position, due)), customers, diary, position, due)
       }
     }
   }
@@ -137,41 +145,44 @@ spec fn is_move_before(
   move: Day?,
   customers: [Customer],
   diary: Diary,
-  at: Size,
+  position: Size,
   due: Day,
 ) -> Bool {
-  customer = customers.get(at) else return false
+  customer = customers.get(position) else return false
   match move {
-    some(day) => day < bound and is_right_day(customers, diary, at, due, day)
+    some(day) => day < bound and is_right_day(customers, diary, position, due, day)
     none => every day in due..min(bound, due + 7 * customer.weeks) {
-      not can_go(customers, diary, at, day)
+      not can_go(customers, diary, position, day)
     }
   }
 }
 
-proof fn regular_visit_stays(customers: [Customer], diary: Diary, at: Size, day: Day) {
-  require at < customers.size, is_regular(customers[at], day)
-  claim is_visited(customers, diary, at, day) == suits(customers[at], diary, day)
+proof fn regular_visit_stays(customers: [Customer], diary: Diary, position: Size, day: Day) {
+  require position < customers.size, is_regular(customers[position], day)
+  claim is_visited(customers, diary, position, day) == suits(customers[position], diary, day)
 }
 
 proof fn minutes_before_add_up(
   customers: [Customer],
   diary: Diary,
-  at: Size,
+  position: Size,
   day: Day,
   count: Size,
 ) {
-  require at < customers.size, count <= customers.size
+  require position < customers.size, count <= customers.size
   decreases count
-  claim minutes_before(customers, diary, at, day, count) == range_list(0, count).sum(other => {
-    if goes_before(customers, other, at, day) and is_visited(customers, diary, other, day) {
-      minutes_of(customers[other])
-    } else {
-      0
-    }
-  })
+  claim minutes_before(customers, diary, position, day, count)
+    == range_list(0, count).sum(rival => {
+      if goes_before(customers, rival, position, day) and is_visited(customers, diary, rival, day) {
+        minutes_of(customers[rival])
+      } else {
+        0
+      }
+    })
 
-  if count > 0 { minutes_before_add_up(customers, diary, at, day, count - 1) }
+  if count > 0 {
+    minutes_before_add_up(customers, diary, position, day, count - 1)
+  }
 }
 
 proof fn tried_visits_add_up(
@@ -188,12 +199,12 @@ proof fn tried_visits_add_up(
       + moved_minutes(queue[..count], customers, diary, day)
 
   if count == 0 {
-    prove every at in 0..customers.size {
-      if is_regular(customers[at], day) {
-        is_visited(customers, diary, at, day) == suits(customers[at], diary, day)
+    prove every position in 0..customers.size {
+      if is_regular(customers[position], day) {
+        is_visited(customers, diary, position, day) == suits(customers[position], diary, day)
       }
     } by {
-      regular_visit_stays(customers, diary, at, day)
+      regular_visit_stays(customers, diary, position, day)
     }
   } else {
     tried_visits_add_up(queue, count - 1, customers, diary, day)
@@ -202,8 +213,8 @@ proof fn tried_visits_add_up(
     sum_differs_at(
       range_list(0, customers.size),
       visit.customer,
-      at => share_after(queue[..count], customers, diary, at, day),
-      at => share_after(queue[..count - 1], customers, diary, at, day),
+      position => share_after(queue[..count], customers, diary, position, day),
+      position => share_after(queue[..count - 1], customers, diary, position, day),
     )
   }
 }
@@ -213,18 +224,18 @@ proof fn tried_visits_add_up(
 proof fn queue_is_in_turn(
   queue: [Waiting],
   place: Int,
-  other: Size,
+  rival: Size,
   customers: [Customer],
   diary: Diary,
   day: Day,
 ) {
   require is_queue(queue, customers, diary, day, joined: customers.size), is_in_turn(queue)
-  require 0 <= place < queue.size, other < customers.size, diary.limit is not none
+  require 0 <= place < queue.size, rival < customers.size, diary.limit is not none
   require not is_regular(customers[queue[place].customer], day),
-    is_visited(customers, diary, other, day)
-  claim goes_before(customers, other, queue[place].customer, day)
-    == (is_regular(customers[other], day)
-      or any visit in queue[..place] { visit.customer == other })
+    is_visited(customers, diary, rival, day)
+  claim goes_before(customers, rival, queue[place].customer, day)
+    == (is_regular(customers[rival], day)
+      or any visit in queue[..place] { visit.customer == rival })
 }
 
 proof fn visited_if_it_fits(
@@ -237,42 +248,50 @@ proof fn visited_if_it_fits(
   require is_queue(queue, customers, diary, day, joined: customers.size), is_in_turn(queue)
   require 0 <= place < queue.size, diary.limit is not none
 
-  spec at = queue[place].customer
-  claim is_visited(customers, diary, at, day)
-    == (suits(customers[at], diary, day)
+  spec position = queue[place].customer
+  claim is_visited(customers, diary, position, day)
+    == (suits(customers[position], diary, day)
       and diary.limit is some(limit)
       and regular_minutes(customers, diary, day, customers.size)
           + moved_minutes(queue[..place], customers, diary, day)
           + queue[place].minutes
         <= limit)
 
-  if not is_regular(customers[at], day) {
+  if not is_regular(customers[position], day) {
     tried_visits_add_up(queue, place, customers, diary, day)
-    prove every other in 0..customers.size {
-      if is_visited(customers, diary, other, day) {
-        goes_before(customers, other, at, day)
-          == (is_regular(customers[other], day)
-            or any visit in queue[..place] { visit.customer == other })
+    prove every rival in 0..customers.size {
+      if is_visited(customers, diary, rival, day) {
+        goes_before(customers, rival, position, day)
+          == (is_regular(customers[rival], day)
+            or any visit in queue[..place] { visit.customer == rival })
       }
     } by {
-      queue_is_in_turn(queue, place, other, customers, diary, day)
+      queue_is_in_turn(queue, place, rival, customers, diary, day)
     }
 
-    minutes_before_add_up(customers, diary, at, day, customers.size)
-    prove minutes_before(customers, diary, at, day, customers.size)
+    minutes_before_add_up(customers, diary, position, day, customers.size)
+    prove minutes_before(customers, diary, position, day, customers.size)
       == minutes_after(queue[..place], customers, diary, day)
   }
 }
 
-proof fn waits_overnight(customers: [Customer], diary: Diary, at: Size, day: Day, tomorrow: Day) {
-  require at < customers.size, tomorrow == day + 1
+proof fn waits_overnight(
+  customers: [Customer],
+  diary: Diary,
+  position: Size,
+  day: Day,
+  tomorrow: Day,
+) {
+  require position < customers.size, tomorrow == day + 1
 
-  spec due = last_due(customers[at], day)
-  claim is_queued(customers, diary, at, tomorrow, 0)
-    == (is_queued(customers, diary, at, day, customers.size)
-      and not is_visited(customers, diary, at, day)
-      and tomorrow < customers[at].cutoff(due))
-  claim if is_queued(customers, diary, at, tomorrow, 0) { last_due(customers[at], tomorrow) == due }
+  spec due = last_due(customers[position], day)
+  claim is_queued(customers, diary, position, tomorrow, 0)
+    == (is_queued(customers, diary, position, day, customers.size)
+      and not is_visited(customers, diary, position, day)
+      and tomorrow < customers[position].cutoff(due))
+  claim if is_queued(customers, diary, position, tomorrow, 0) {
+    last_due(customers[position], tomorrow) == due
+  }
 }
 
 proof fn queue_carries_over(
@@ -297,12 +316,12 @@ proof fn queue_carries_over(
     waits_overnight(customers, diary, visit.customer, day, tomorrow)
   }
 
-  prove every at in 0..customers.size {
-    if is_queued(customers, diary, at, tomorrow, 0) {
-      any visit in queue { visit.customer == at }
+  prove every position in 0..customers.size {
+    if is_queued(customers, diary, position, tomorrow, 0) {
+      any visit in queue { visit.customer == position }
     }
   } by {
-    waits_overnight(customers, diary, at, day, tomorrow)
+    waits_overnight(customers, diary, position, day, tomorrow)
   }
 }
 
@@ -324,16 +343,16 @@ proof fn moves_carry_over(
   require are_moves_before(day, before, customers, diary, period)
   claim are_moves_before(tomorrow, after, customers, diary, period)
 
-  prove every at in 0..customers.size {
+  prove every position in 0..customers.size {
     every due: Day {
-      if needs_a_move(customers[at], diary, due, period) {
-        is_move_before(tomorrow, after.get((at, due)), customers, diary, at, due)
+      if needs_a_move(customers[position], diary, due, period) {
+        is_move_before(tomorrow, after.get((position, due)), customers, diary, position, due)
       }
     }
   } by {
-    prove is_move_before(day, before.get((at, due)), customers, diary, at, due)
-    if not (due <= day < due + 7 * customers[at].weeks) {
-      prove after.get((at, due)) == before.get((at, due))
+    prove is_move_before(day, before.get((position, due)), customers, diary, position, due)
+    if not (due <= day < due + 7 * customers[position].weeks) {
+      prove after.get((position, due)) == before.get((position, due))
     }
   }
 }
@@ -353,36 +372,55 @@ proof fn moves_are_complete(
 }
 
 // A day ends with at least the minutes that it had at anyone's turn.
-pub proof fn days_only_fill(customers: [Customer], diary: Diary, at: Size, day: Day, count: Size) {
-  require at < customers.size, count <= customers.size
+pub proof fn days_only_fill(
+  customers: [Customer],
+  diary: Diary,
+  position: Size,
+  day: Day,
+  count: Size,
+) {
+  require position < customers.size, count <= customers.size
   decreases count
-  claim minutes_before(customers, diary, at, day, count)
+  claim minutes_before(customers, diary, position, day, count)
     <= day_minutes(customers, diary, day, count)
 
-  if count > 0 { days_only_fill(customers, diary, at, day, count - 1) }
+  if count > 0 { days_only_fill(customers, diary, position, day, count - 1) }
 }
 
 // A day that has a moved visit is within the limit, since the last one that it took did fit.
-pub proof fn moves_fit(customers: [Customer], diary: Diary, at: Size, day: Day, limit: Minutes) {
-  require diary.limit == limit, at < customers.size
-  require is_visited(customers, diary, at, day), not is_regular(customers[at], day)
+pub proof fn moves_fit(
+  customers: [Customer],
+  diary: Diary,
+  position: Size,
+  day: Day,
+  limit: Minutes,
+) {
+  require diary.limit == limit, position < customers.size
+  require is_visited(customers, diary, position, day), not is_regular(customers[position], day)
   claim day_minutes(customers, diary, day, customers.size) <= limit
 
-  spec last = last_taken(customers, diary, at, day, customers.size)
+  spec last = last_taken(customers, diary, position, day, customers.size)
   last_turn_ends_the_day(customers, diary, last, day, customers.size)
 }
 
-// The last of the first `count` customers to go on the day's round, or `at` if they're later.
-spec fn last_taken(customers: [Customer], diary: Diary, at: Int, day: Day, count: Int) -> Int {
-  require is_visited(customers, diary, at, day)
-  claim is_visited(customers, diary, result, day) and not goes_before(customers, result, at, day)
-  claim every other in 0..count {
-    if is_visited(customers, diary, other, day) { not goes_before(customers, result, other, day) }
+// The last of the first `count` customers to go on the day's round, or `position` if they're later.
+spec fn last_taken(
+  customers: [Customer],
+  diary: Diary,
+  position: Int,
+  day: Day,
+  count: Int,
+) -> Int {
+  require is_visited(customers, diary, position, day)
+  claim is_visited(customers, diary, result, day)
+    and not goes_before(customers, result, position, day)
+  claim every rival in 0..count {
+    if is_visited(customers, diary, rival, day) { not goes_before(customers, result, rival, day) }
   }
 
-  if count <= 0 { return at }
+  if count <= 0 { return position }
 
-  last = last_taken(customers, diary, at, day, count - 1)
+  last = last_taken(customers, diary, position, day, count - 1)
   if is_visited(customers, diary, count - 1, day) and goes_before(customers, last, count - 1, day) {
     count - 1
   } else {
@@ -400,8 +438,8 @@ proof fn last_turn_ends_the_day(
   require 0 <= last < customers.size,
     count <= customers.size,
     is_visited(customers, diary, last, day)
-  require every other in 0..count {
-    if is_visited(customers, diary, other, day) { not goes_before(customers, last, other, day) }
+  require every rival in 0..count {
+    if is_visited(customers, diary, rival, day) { not goes_before(customers, last, rival, day) }
   }
 
   decreases count
@@ -422,21 +460,21 @@ pub proof fn later_changes_are_ignored(
   one: Diary,
   other: Diary,
   changed: Day,
-  at: Int,
+  position: Int,
   day: Day,
 ) {
   require agree_before(changed, one, other), are_alike_before(changed, customers, others)
-  require day < changed, 0 <= at < customers.size
+  require day < changed, 0 <= position < customers.size
   decreases (
     day - first_day,
-    urgency(customers, at, day),
-    seniority(customers, at, day),
-    at,
+    urgency(customers, position, day),
+    seniority(customers, position, day),
+    position,
     customers.size + 1,
   )
-  claim can_go(customers, one, at, day) == can_go(others, other, at, day)
+  claim can_go(customers, one, position, day) == can_go(others, other, position, day)
 
-  turns_ignore_later_changes(customers, others, one, other, changed, at, day, customers.size)
+  turns_ignore_later_changes(customers, others, one, other, changed, position, day, customers.size)
 }
 
 proof fn turns_ignore_later_changes(
@@ -445,24 +483,30 @@ proof fn turns_ignore_later_changes(
   one: Diary,
   other: Diary,
   changed: Day,
-  at: Int,
+  position: Int,
   day: Day,
   count: Int,
 ) {
   require agree_before(changed, one, other), are_alike_before(changed, customers, others)
-  require day < changed, 0 <= at < customers.size, 0 <= count <= customers.size
-  decreases (day - first_day, urgency(customers, at, day), seniority(customers, at, day), at, count)
-  claim minutes_before(customers, one, at, day, count)
-    == minutes_before(others, other, at, day, count)
+  require day < changed, 0 <= position < customers.size, 0 <= count <= customers.size
+  decreases (
+    day - first_day,
+    urgency(customers, position, day),
+    seniority(customers, position, day),
+    position,
+    count,
+  )
+  claim minutes_before(customers, one, position, day, count)
+    == minutes_before(others, other, position, day, count)
 
   if count > 0 {
     spec rival = count - 1
-    turns_ignore_later_changes(customers, others, one, other, changed, at, day, rival)
+    turns_ignore_later_changes(customers, others, one, other, changed, position, day, rival)
 
     // Turns come from the cycles alone, so these two are in the same order in both lists.
-    cycles_ignore_end_dates(customers[at], others[at], day)
+    cycles_ignore_end_dates(customers[position], others[position], day)
     cycles_ignore_end_dates(customers[rival], others[rival], day)  // The rival's is unchanged too.
-    if goes_before(customers, rival, at, day) {
+    if goes_before(customers, rival, position, day) {
       prove every earlier in last_due(customers[rival], day)..day {
         can_go(customers, one, rival, earlier) == can_go(others, other, rival, earlier)
       } by {

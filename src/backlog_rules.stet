@@ -3,62 +3,71 @@
 // that go before this one on the same day, which is what their `decreases` lines say.
 part of backlog
 
-// The day would take the visit to the customer at `at`, if that hadn't been made yet. With a limit,
-// a visit that's past its regular date has to fit beside those that go before it.
-pub spec fn can_go(customers: [Customer], diary: Diary, at: Int, day: Day) -> Bool {
+// The day would take the visit to the customer at `position`, if that hadn't been made yet. With a
+// limit, a visit that's past its regular date has to fit beside those that go before it.
+pub spec fn can_go(customers: [Customer], diary: Diary, position: Int, day: Day) -> Bool {
   opaque
 
   decreases (
     day - first_day,
-    urgency(customers, at, day),
-    seniority(customers, at, day),
-    at,
+    urgency(customers, position, day),
+    seniority(customers, position, day),
+    position,
     customers.size + 1,
   )
 
-  customer = customers.get(at) else return false
+  customer = customers.get(position) else return false
   if not suits(customer, diary, day) { return false }
   limit = diary.limit else return true
   is_regular(customer, day)
-    or minutes_before(customers, diary, at, day, customers.size) + minutes_of(customer) <= limit
+    or minutes_before(customers, diary, position, day, customers.size) + minutes_of(customer)
+      <= limit
 }
 
 // The customer is on the day's round.
-pub spec fn is_visited(customers: [Customer], diary: Diary, at: Int, day: Day) -> Bool {
+pub spec fn is_visited(customers: [Customer], diary: Diary, position: Int, day: Day) -> Bool {
   opaque
 
   decreases (
     day - first_day,
-    urgency(customers, at, day),
-    seniority(customers, at, day),
-    at,
+    urgency(customers, position, day),
+    seniority(customers, position, day),
+    position,
     customers.size + 2,
   )
 
-  customer = customers.get(at) else return false
+  customer = customers.get(position) else return false
   day >= customer.start
-    and can_go(customers, diary, at, day)
-    and every earlier in last_due(customer, day)..day { not can_go(customers, diary, at, earlier) }
+    and can_go(customers, diary, position, day)
+    and every earlier in last_due(customer, day)..day {
+      not can_go(customers, diary, position, earlier)
+    }
 }
 
 // The minutes that the first `count` customers have on the day when this one's turn comes.
 pub spec fn minutes_before(
   customers: [Customer],
   diary: Diary,
-  at: Int,
+  position: Int,
   day: Day,
   count: Int,
 ) -> Int {
-  require 0 <= at < customers.size, count <= customers.size
-  decreases (day - first_day, urgency(customers, at, day), seniority(customers, at, day), at, count)
+  require 0 <= position < customers.size, count <= customers.size
+  decreases (
+    day - first_day,
+    urgency(customers, position, day),
+    seniority(customers, position, day),
+    position,
+    count,
+  )
   claim result >= 0
 
   if count <= 0 { return 0 }
 
-  other = count - 1
-  minutes_before(customers, diary, at, day, other)
-    + if goes_before(customers, other, at, day) and is_visited(customers, diary, other, day) {
-      minutes_of(customers[other])
+  rival = count - 1
+  minutes_before(customers, diary, position, day, rival)
+    + if goes_before(customers, rival, position, day) and is_visited(customers, diary, rival, day) {
+      minutes_of(customers[rival])
     } else {
       0
     }
@@ -73,14 +82,14 @@ spec fn goes_before(customers: [Customer], one: Int, other: Int, day: Day) -> Bo
 }
 
 // This is 0 on a regular date, and otherwise the number of days until the next.
-spec fn urgency(customers: [Customer], at: Int, day: Day) -> Int {
-  customer = customers.get(at) else return 0
+spec fn urgency(customers: [Customer], position: Int, day: Day) -> Int {
+  customer = customers.get(position) else return 0
   if is_regular(customer, day) { 0 } else { last_due(customer, day) + 7 * customer.weeks - day }
 }
 
 // The visit's original date, as a count that's never negative.
-spec fn seniority(customers: [Customer], at: Int, day: Day) -> Int {
-  customer = customers.get(at) else return 0
+spec fn seniority(customers: [Customer], position: Int, day: Day) -> Int {
+  customer = customers.get(position) else return 0
   last_due(customer, day) - first_day
 }
 
@@ -102,9 +111,9 @@ pub spec fn minutes_of(customer: Customer) -> Int { customer.minutes else 0 }
 pub spec fn day_minutes(customers: [Customer], diary: Diary, day: Day, count: Int) -> Int {
   if count <= 0 { return 0 }
 
-  at = count - 1
-  day_minutes(customers, diary, day, at)
-    + if is_visited(customers, diary, at, day) { minutes_of(customers[at]) } else { 0 }
+  position = count - 1
+  day_minutes(customers, diary, day, position)
+    + if is_visited(customers, diary, position, day) { minutes_of(customers[position]) } else { 0 }
 }
 
 // The two diaries differ in nothing but the rain from `changed` on.
@@ -117,10 +126,10 @@ pub spec fn agree_before(changed: Day, one: Diary, other: Diary) -> Bool {
 // The two lists differ in nothing but end dates, and have the same customers on the books on each
 // day before `changed`.
 pub spec fn are_alike_before(changed: Day, one: [Customer], other: [Customer]) -> Bool {
-  one.size == other.size and every at in 0..one.size {
-    other[at] == Customer { ..one[at], end: other[at].end } and every day: Day {
+  one.size == other.size and every position in 0..one.size {
+    other[position] == Customer { ..one[position], end: other[position].end } and every day: Day {
       if day < changed {
-        is_on_the_books(one[at], day) == is_on_the_books(other[at], day)
+        is_on_the_books(one[position], day) == is_on_the_books(other[position], day)
       }
     }
   }

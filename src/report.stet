@@ -39,8 +39,8 @@ fn round_heading(day: Day, round: [Visit], customers: [Customer], diary: Diary) 
   limit = diary.limit else return date
 
   var total = 0
-  for at, visit in round {
-    invariant total == round_minutes(round[..at], customers)
+  for index, visit in round {
+    invariant total == round_minutes(round[..index], customers)
 
     total += customers[visit.customer].visit_minutes()
   }
@@ -132,10 +132,10 @@ pub fn print_calendar(customers: [Customer], diary: Diary, period: Period) {
     }
   }
 
-  for at, notice in Notice.all {
+  for index, notice in Notice.all {
     invariant io.printed()
       == calendar.rounds_before(period.last + 1)
-        + Notice.all[..at].flat_map(each => calendar.notice_text(each))
+        + Notice.all[..index].flat_map(each => calendar.notice_text(each))
 
     visits = sections.get(:notice(notice)) else continue
     Console.print("")

@@ -138,10 +138,10 @@ pub proof fn leaving_never_changes_the_past(
   end: DayNumber,
 ) {
   require one.size == other.size
-  require every at in 0..one.size {
-    other[at] == Customer { ..one[at], end: other[at].end }
-      and (one[at].end == other[at].end
-        or ((one[at].end else end) >= end and (other[at].end else end) >= end))
+  require every position in 0..one.size {
+    other[position] == Customer { ..one[position], end: other[position].end }
+      and (one[position].end == other[position].end
+        or ((one[position].end else end) >= end and (other[position].end else end) >= end))
   }
 
   claim if plan(one, diary, period) returns visits and plan(other, diary, period) returns others {

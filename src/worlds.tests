@@ -117,15 +117,15 @@ test "nobody is on a round after their end date" (world: World, most: Limit) {
 test "an end date never changes the round of that day or an earlier one" (
   world: World,
   client: Client,
-  position: u8,
+  drawn: u8,
   stays: Offset,
   most: Limit,
 ) {
   limit = each(none, some(most))
-  at = Int(position) % (world.clients.size + 1)
+  position = Int(drawn) % (world.clients.size + 1)
   var staying = world, leaving = world
-  staying.clients.insert(at, Client { ..client, stays: none })
-  leaving.clients.insert(at, Client { ..client, stays })
+  staying.clients.insert(position, Client { ..client, stays: none })
+  leaving.clients.insert(position, Client { ..client, stays })
   end = client.start + stays
   expect rounds_of(run_in(leaving, 0, end, limit).stdout)
     == rounds_of(run_in(staying, 0, end, limit).stdout)
