@@ -456,14 +456,15 @@ proof fn last_turn_ends_the_day(
 // follow the rules' own recursion.
 pub proof fn later_changes_are_ignored(
   customers: [Customer],
-  others: [Customer],
-  one: Diary,
-  other: Diary,
+  other_customers: [Customer],
+  diary: Diary,
+  other_diary: Diary,
   changed: Day,
   position: Int,
   day: Day,
 ) {
-  require agree_before(changed, one, other), are_alike_before(changed, customers, others)
+  require agree_before(changed, diary, other_diary),
+    are_alike_before(changed, customers, other_customers)
   require day < changed, 0 <= position < customers.size
   decreases (
     day - first_day,
@@ -472,22 +473,26 @@ pub proof fn later_changes_are_ignored(
     position,
     customers.size + 1,
   )
-  claim can_go(customers, one, position, day) == can_go(others, other, position, day)
+  claim can_go(customers, diary, position, day)
+    == can_go(other_customers, other_diary, position, day)
 
-  turns_ignore_later_changes(customers, others, one, other, changed, position, day, customers.size)
+  turns_ignore_later_changes(
+    customers, other_customers, diary, other_diary, changed, position, day, customers.size,
+  )
 }
 
 proof fn turns_ignore_later_changes(
   customers: [Customer],
-  others: [Customer],
-  one: Diary,
-  other: Diary,
+  other_customers: [Customer],
+  diary: Diary,
+  other_diary: Diary,
   changed: Day,
   position: Int,
   day: Day,
   count: Int,
 ) {
-  require agree_before(changed, one, other), are_alike_before(changed, customers, others)
+  require agree_before(changed, diary, other_diary),
+    are_alike_before(changed, customers, other_customers)
   require day < changed, 0 <= position < customers.size, 0 <= count <= customers.size
   decreases (
     day - first_day,
@@ -496,29 +501,36 @@ proof fn turns_ignore_later_changes(
     position,
     count,
   )
-  claim minutes_before(customers, one, position, day, count)
-    == minutes_before(others, other, position, day, count)
+  claim minutes_before(customers, diary, position, day, count)
+    == minutes_before(other_customers, other_diary, position, day, count)
 
   if count > 0 {
     spec rival = count - 1
-    turns_ignore_later_changes(customers, others, one, other, changed, position, day, rival)
+    turns_ignore_later_changes(
+      customers, other_customers, diary, other_diary, changed, position, day, rival,
+    )
 
     // Turns come from the cycles alone, so these two are in the same order in both lists.
-    cycles_ignore_end_dates(customers[position], others[position], day)
-    cycles_ignore_end_dates(customers[rival], others[rival], day)  // The rival's is unchanged too.
+    cycles_ignore_end_dates(customers[position], other_customers[position], day)
+
+    // The rival's is unchanged too.
+    cycles_ignore_end_dates(customers[rival], other_customers[rival], day)
     if goes_before(customers, rival, position, day) {
       prove every earlier in last_due(customers[rival], day)..day {
-        can_go(customers, one, rival, earlier) == can_go(others, other, rival, earlier)
+        can_go(customers, diary, rival, earlier)
+          == can_go(other_customers, other_diary, rival, earlier)
       } by {
-        later_changes_are_ignored(customers, others, one, other, changed, rival, earlier)
+        later_changes_are_ignored(
+          customers, other_customers, diary, other_diary, changed, rival, earlier,
+        )
       }
 
-      later_changes_are_ignored(customers, others, one, other, changed, rival, day)
+      later_changes_are_ignored(customers, other_customers, diary, other_diary, changed, rival, day)
     }
   }
 }
 
-proof fn cycles_ignore_end_dates(one: Customer, other: Customer, day: Day) {
-  require one.start == other.start, one.weeks == other.weeks
-  claim last_due(one, day) == last_due(other, day)
+proof fn cycles_ignore_end_dates(customer: Customer, other_customer: Customer, day: Day) {
+  require customer.start == other_customer.start, customer.weeks == other_customer.weeks
+  claim last_due(customer, day) == last_due(other_customer, day)
 }

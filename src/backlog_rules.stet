@@ -117,20 +117,27 @@ pub spec fn day_minutes(customers: [Customer], diary: Diary, day: Day, count: In
 }
 
 // The two diaries differ in nothing but the rain from `changed` on.
-pub spec fn agree_before(changed: Day, one: Diary, other: Diary) -> Bool {
-  one.working == other.working and one.limit == other.limit and every day: Day {
-    if day < changed { one.rain.has(day) == other.rain.has(day) }
+pub spec fn agree_before(changed: Day, diary: Diary, other_diary: Diary) -> Bool {
+  diary.working == other_diary.working and diary.limit == other_diary.limit and every day: Day {
+    if day < changed { diary.rain.has(day) == other_diary.rain.has(day) }
   }
 }
 
 // The two lists differ in nothing but end dates, and have the same customers on the books on each
 // day before `changed`.
-pub spec fn are_alike_before(changed: Day, one: [Customer], other: [Customer]) -> Bool {
-  one.size == other.size and every position in 0..one.size {
-    other[position] == Customer { ..one[position], end: other[position].end } and every day: Day {
-      if day < changed {
-        is_on_the_books(one[position], day) == is_on_the_books(other[position], day)
+pub spec fn are_alike_before(
+  changed: Day,
+  customers: [Customer],
+  other_customers: [Customer],
+) -> Bool {
+  customers.size == other_customers.size and every position in 0..customers.size {
+    other_customers[position]
+        == Customer { ..customers[position], end: other_customers[position].end }
+      and every day: Day {
+        if day < changed {
+          is_on_the_books(customers[position], day)
+            == is_on_the_books(other_customers[position], day)
+        }
       }
-    }
   }
 }

@@ -86,20 +86,21 @@ pub proof fn no_visit_is_settled_twice(
 ) {
   require position < customers.size, earlier.last < later.first
   claim if schedule.plan(customers, diary, earlier) returns planned
-      and schedule.plan(customers, diary, later) returns others {
-    times_settled(planned, earlier, position, due) + times_settled(others, later, position, due)
+      and schedule.plan(customers, diary, later) returns other_planned {
+    times_settled(planned, earlier, position, due)
+        + times_settled(other_planned, later, position, due)
       <= 1
   }
 
   if schedule.plan(customers, diary, earlier) returns planned
-      and schedule.plan(customers, diary, later) returns others {
+      and schedule.plan(customers, diary, later) returns other_planned {
     if planned.first_where(visit => visit.customer == position and visit.due == due)
         is some(visit) {
       prove schedule.is_owed(customers, diary, position, due, earlier)
       one_date_settles_a_visit(customers, diary, earlier, visit)
       one_date_settles_a_visit(customers, diary, later, visit)  // That date can't be in both.
     } else {
-      prove others.count(each => each.customer == position and each.due == due) <= 1
+      prove other_planned.count(each => each.customer == position and each.due == due) <= 1
       settled_only_if_planned(planned, earlier, position, due)
     }
   }

@@ -69,23 +69,33 @@ pub proof fn rain_never_shifts_a_cycle(
 }
 
 // A visit that one calendar puts on a day is on that day in every calendar that covers it.
-pub proof fn calendars_agree(customers: [Customer], diary: Diary, one: Period, other: Period) {
-  claim if plan(customers, diary, one) returns visits
-      and plan(customers, diary, other) returns others {
+pub proof fn calendars_agree(
+  customers: [Customer],
+  diary: Diary,
+  period: Period,
+  other_period: Period,
+) {
+  claim if plan(customers, diary, period) returns visits
+      and plan(customers, diary, other_period) returns other_visits {
     every visit in visits {
-      if visit.day is some(day) and other.first <= day <= other.last { others.has(visit) }
+      if visit.day is some(day) and other_period.first <= day <= other_period.last {
+        other_visits.has(visit)
+      }
     }
   }
 
-  if plan(customers, diary, one) returns visits and plan(customers, diary, other) returns others {
+  if plan(customers, diary, period) returns visits
+      and plan(customers, diary, other_period) returns other_visits {
     prove every visit in visits {
-      if visit.day is some(day) and other.first <= day <= other.last { others.has(visit) }
+      if visit.day is some(day) and other_period.first <= day <= other_period.last {
+        other_visits.has(visit)
+      }
     } by {
       spec customer = customers[visit.customer]
       prove is_regular(customer, visit.due)  // A plan only has visits that are owed.
 
       // So the other plan has this visit too, and there's only one right day for it.
-      prove is_owed(customers, diary, visit.customer, visit.due, other)
+      prove is_owed(customers, diary, visit.customer, visit.due, other_period)
     }
   }
 }
@@ -95,35 +105,36 @@ pub proof fn calendars_agree(customers: [Customer], diary: Diary, one: Period, o
 // lacks.
 pub proof fn rain_never_changes_the_past(
   customers: [Customer],
-  one: Diary,
-  other: Diary,
+  diary: Diary,
+  other_diary: Diary,
   period: Period,
   changed: Day,
 ) {
-  require backlog.agree_before(changed, one, other)
-  claim if plan(customers, one, period) returns visits
-      and plan(customers, other, period) returns others {
+  require backlog.agree_before(changed, diary, other_diary)
+  claim if plan(customers, diary, period) returns visits
+      and plan(customers, other_diary, period) returns other_visits {
     every visit in visits {
-      if visit.day is some(day) and day < changed { others.has(visit) }
+      if visit.day is some(day) and day < changed { other_visits.has(visit) }
     }
   }
 
-  if plan(customers, one, period) returns visits and plan(customers, other, period) returns others {
+  if plan(customers, diary, period) returns visits
+      and plan(customers, other_diary, period) returns other_visits {
     prove every visit in visits {
-      if visit.day is some(day) and day < changed { others.has(visit) }
+      if visit.day is some(day) and day < changed { other_visits.has(visit) }
     } by {
-      prove is_owed(customers, one, visit.customer, visit.due, period)
+      prove is_owed(customers, diary, visit.customer, visit.due, period)
       prove every earlier in visit.due..changed {
-        can_go(customers, one, visit.customer, earlier)
-          == can_go(customers, other, visit.customer, earlier)
+        can_go(customers, diary, visit.customer, earlier)
+          == can_go(customers, other_diary, visit.customer, earlier)
       } by {
         backlog.later_changes_are_ignored(
-          customers, customers, one, other, changed, visit.customer, earlier,
+          customers, customers, diary, other_diary, changed, visit.customer, earlier,
         )
       }
 
       // So the other plan has this visit too, and on the same day.
-      prove is_right_day(customers, other, visit.customer, visit.due, visit.day)
+      prove is_right_day(customers, other_diary, visit.customer, visit.due, visit.day)
     }
   }
 }
@@ -131,36 +142,41 @@ pub proof fn rain_never_changes_the_past(
 // Adding, changing or removing end dates never changes the round of a day up to and including the
 // first of them, with or without a limit. The two lists can be swapped, as the diaries can above.
 pub proof fn leaving_never_changes_the_past(
-  one: [Customer],
-  other: [Customer],
+  customers: [Customer],
+  other_customers: [Customer],
   diary: Diary,
   period: Period,
   end: DayNumber,
 ) {
-  require one.size == other.size
-  require every position in 0..one.size {
-    other[position] == Customer { ..one[position], end: other[position].end }
-      and (one[position].end == other[position].end
-        or ((one[position].end else end) >= end and (other[position].end else end) >= end))
+  require customers.size == other_customers.size
+  require every position in 0..customers.size {
+    other_customers[position]
+        == Customer { ..customers[position], end: other_customers[position].end }
+      and (customers[position].end == other_customers[position].end
+        or ((customers[position].end else end) >= end
+          and (other_customers[position].end else end) >= end))
   }
 
-  claim if plan(one, diary, period) returns visits and plan(other, diary, period) returns others {
+  claim if plan(customers, diary, period) returns visits
+      and plan(other_customers, diary, period) returns other_visits {
     every visit in visits {
-      if visit.day is some(day) and day <= end { others.has(visit) }
+      if visit.day is some(day) and day <= end { other_visits.has(visit) }
     }
   }
 
-  if plan(one, diary, period) returns visits and plan(other, diary, period) returns others {
+  if plan(customers, diary, period) returns visits
+      and plan(other_customers, diary, period) returns other_visits {
     prove every visit in visits {
-      if visit.day is some(day) and day <= end { others.has(visit) }
+      if visit.day is some(day) and day <= end { other_visits.has(visit) }
     } by {
-      prove is_owed(one, diary, visit.customer, visit.due, period)
+      prove is_owed(customers, diary, visit.customer, visit.due, period)
       prove every earlier in visit.due..end + 1 {
-        can_go(one, diary, visit.customer, earlier) == can_go(other, diary, visit.customer, earlier)
+        can_go(customers, diary, visit.customer, earlier)
+          == can_go(other_customers, diary, visit.customer, earlier)
       } by {
         backlog.later_changes_are_ignored(
-          one,
-          other,
+          customers,
+          other_customers,
           diary,
           diary,
           end + 1,
@@ -170,8 +186,8 @@ pub proof fn leaving_never_changes_the_past(
       }
 
       // So the other plan has this visit too, and on the same day.
-      prove is_right_day(other, diary, visit.customer, visit.due, visit.day)
-      prove is_owed(other, diary, visit.customer, visit.due, period)
+      prove is_right_day(other_customers, diary, visit.customer, visit.due, visit.day)
+      prove is_owed(other_customers, diary, visit.customer, visit.due, period)
     }
   }
 }
