@@ -1,10 +1,15 @@
 #!/bin/sh
 # Runs the built program, $PROGRAM, with a day limit on 2,000 customers who started 20 years ago.
 set -eu
+. "$(dirname "$0")/helpers.sh"
 
-expect_count() {
-  count=$(grep -c -- "$1" out) || true
-  [ "$count" = "$2" ] || { echo "expected $2 lines like '$1', but got $count"; exit 1; }
+# Prints a week's calendar to the file out, and calls it $1 if that's too slow. It should take a
+# second or two at most, and the rest allows for a slow or busy machine.
+print_week_quickly() {
+  started=$(date +%s)
+  "$PROGRAM" customers rain --from 2027-01-02 --to 2027-01-08 --day-limit 360 > out
+  seconds=$(($(date +%s) - started))
+  [ "$seconds" -le 5 ] || { echo "$1 took $seconds seconds"; exit 1; }
 }
 
 # Everyone is due on Saturdays, so each visit waits, and there's room for only 1,800 in a week. The
@@ -16,12 +21,7 @@ awk 'BEGIN {
   for (i = 0; i < 1000; i++) print "Never open " i ",2027-01-04,521775,sun,1"
 }' > customers
 : > rain
-
-# This should take a second or two at most. The rest allows for a slow or busy machine.
-started=$(date +%s)
-"$PROGRAM" customers rain --from 2027-01-02 --to 2027-01-08 --day-limit 360 > out
-seconds=$(($(date +%s) - started))
-[ "$seconds" -le 5 ] || { echo "a week's calendar took $seconds seconds"; exit 1; }
+print_week_quickly "a week's calendar"
 
 expect_count ': 360 of 360 minutes$' 5
 expect_count 'moved from Sat 2027-01-02 (day off)$' 360
@@ -48,10 +48,7 @@ awk 'BEGIN {
   for (i = 0; i < 2000; i++) print "One-off " i ",2027-01-03,521775,mon,1,2027-03-31"
   for (i = 0; i < 2000; i++) print "Gone " i ",2007-01-06,1,any,1,2017-01-06"
 }' > customers
-started=$(date +%s)
-"$PROGRAM" customers rain --from 2027-01-02 --to 2027-01-08 --day-limit 360 > out
-seconds=$(($(date +%s) - started))
-[ "$seconds" -le 5 ] || { echo "a week's calendar with leavers took $seconds seconds"; exit 1; }
+print_week_quickly "a week's calendar with leavers"
 
 expect_count '^  One-off .* (day off, then no room), no suitable day before Thu 2027-04-01$' 2000
 expect_count 'Gone' 0

@@ -1,11 +1,7 @@
 #!/bin/sh
 # Runs the built program, $PROGRAM, on a long list of customers and on the longest period.
 set -eu
-
-expect_count() {
-  count=$(grep -c -- "$1" out) || true
-  [ "$count" = "$2" ] || { echo "expected $2 lines like '$1', but got $count"; exit 1; }
-}
+. "$(dirname "$0")/helpers.sh"
 
 # 20,000 weekly customers for 52 weeks. Half can only be visited on Mondays, and one Monday is wet.
 awk 'BEGIN {
